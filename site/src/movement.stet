@@ -12,6 +12,9 @@ const stall_radius = 50
 const stall_energy = stall_radius * stall_radius
 pub const full_turn = ticks_per_beat * unit
 
+// However twisted it is, a running movement keeps a fifth of its speed.
+pub const slowest_speed = unit / 5
+
 // The most that the spring changes the energy by in one tick.
 const recovery_percent = 4
 
@@ -40,6 +43,7 @@ pub fn Movement.position(self) -> (F64, F64) {
 // Runs for one tick, and returns whether the cricket chirped.
 pub fn Movement.advance(edit self, twist: Twist) -> Bool {
   claim @is_stalled() == (old self).is_stalled()
+  claim if @is_stalled() { not result } else { result or @phase >= old @phase + slowest_speed }
 
   if @is_stalled() {
     @energy /= 2
