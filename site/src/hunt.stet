@@ -1,0 +1,42 @@
+// One search for one cricket's quiet spot.
+import json { Json }
+import ./beat { Setting, all_settings }
+import ./cricket { Cricket }
+import ./outcome { Outcome }
+import ./trial { outcome_of }
+
+// Only the settings are kept. Their outcomes are measured afresh, so they can't go stale.
+pub type Hunt { pub readonly cricket: Cricket, pub readonly tried: List<Setting> }
+  // No nudge counts twice, and none counts after the one that brought quiet.
+  claim every later in 0..@tried.size {
+    every earlier in 0..later {
+      @tried[earlier] != @tried[later] and @tried[earlier] != @cricket.quiet_spot()
+    }
+  }
+
+pub Hunt is Json
+
+// A colored square of the chart.
+pub data Mark { key setting: Setting, outcome: Outcome }
+
+pub fn Hunt.new(cricket: Cricket) -> Hunt { Hunt { cricket, tried: [] } }
+
+pub fn Hunt.is_won(self) -> Bool { @tried.has(@cricket.quiet_spot()) }
+
+pub fn Hunt.note(edit self, setting: Setting) {
+  spec counts = not (old self).is_won() and not old @tried.has(setting)
+  claim if counts { @tried == old @tried + [setting] } else { @tried == old @tried }
+  claim @cricket == old @cricket
+
+  if @is_won() or @tried.has(setting) { return }
+  @tried.push(setting)
+}
+
+// The squares that have been tried, or the whole chart once the hunt is won.
+pub fn Hunt.marks(self) -> List<Mark> {
+  claim every mark in result { mark.outcome == outcome_of(@cricket, mark.setting) }
+  claim if not @is_won() { result.map(mark => mark.setting) == @tried }
+
+  shown = if @is_won() { all_settings() } else { @tried }
+  shown.map(setting => Mark { setting, outcome: outcome_of(@cricket, setting) })
+}
