@@ -24,3 +24,11 @@ pub fn all_settings() -> List<Setting> {
 
   settings
 }
+
+// Timing wraps round, since the end of one beat is the start of the next.
+pub fn Setting.moved(self, later: Int = 0, harder: Int = 0) -> Setting {
+  Setting {
+    timing: (@timing + later).floor_mod(timings),
+    strength: (@strength + harder).clamp(1, strengths),
+  }
+}

@@ -8,6 +8,7 @@ import ./trial { outcome_of }
 // Only the settings are kept. Their outcomes are measured afresh, so they can't go stale.
 pub type Hunt { pub readonly cricket: Cricket, pub readonly tried: List<Setting> }
   // No nudge counts twice, and none counts after the one that brought quiet.
+  // allow(slow-guard): The chart has only 240 squares.
   claim every later in 0..@tried.size {
     every earlier in 0..later {
       @tried[earlier] != @tried[later] and @tried[earlier] != @cricket.quiet_spot()

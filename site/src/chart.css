@@ -1,0 +1,25 @@
+svg { border-radius: 8px; touch-action: manipulation; -webkit-tap-highlight-color: transparent; }
+svg:focus:not(:focus-visible) { outline: none; }
+.axis { fill: var(--moonlight); }
+
+.blank { fill: #1e2745; cursor: pointer; }
+.aim { fill: none; stroke: white; stroke-width: 2.5; pointer-events: none; }
+
+.tile { cursor: pointer; }
+.face { animation: appear 0.5s cubic-bezier(0.3, 1.5, 0.6, 1) backwards; }
+.hand {
+  fill: none;
+  stroke: var(--ink);
+  stroke-width: 2.2;
+  stroke-linecap: round;
+  stroke-linejoin: round;
+  opacity: 0.16;
+}
+.tried .hand { opacity: 1; }
+.moon { fill: var(--moonlight); }
+
+@keyframes appear { from { scale: 0; } }
+
+@media (hover: hover) { .blank:hover { fill: #3a4875; } }
+@media (max-width: 560px) { text { font-size: 20px; } }
+@media (prefers-reduced-motion: reduce) { .face { animation: none; } }

@@ -1,0 +1,66 @@
+import test_tabs { BrowserTab, css }
+import ./player { middle_of, open_game, text_of, tile, try_nudge }
+import ./wheel
+
+with test_tabs
+
+fn click_square(tab: BrowserTab, timing: Int, strength: Int) {
+  (x, y) = middle_of(timing, strength)
+  tab.point_at(css("#chart"), x, y)
+  tab.pointer_down()
+  tab.pointer_up()
+}
+
+fn tap_square(tab: BrowserTab, timing: Int, strength: Int) {
+  (x, y) = middle_of(timing, strength)
+  tab.finger_down(css("#chart"), x, y)
+  tab.finger_up()
+}
+
+test "each nudge colors its own square, and turns that square's hand" {
+  tab = open_game()
+  expect tab.count(css(".tile")) == 0
+  try_nudge(tab, 7, 6)
+  try_nudge(tab, 17, 6)
+  expect tab.count(css(".tile")) == 2 and text_of(tab, "#count") == "2 nudges"
+  expect tab.name_of(tile(7, 6)) == "Timing 35%, strength 6: 13% behind"
+  expect tab.attribute(tile(7, 6, part: "rect"), "fill") == "{wheel.color(13)}ff"
+  expect tab.attribute(tile(7, 6, part: ".hand"), "transform") == "rotate(46.8)"
+  expect tab.name_of(tile(17, 6)) == "Timing 85%, strength 6: 12% ahead"
+  expect tab.attribute(tile(17, 6, part: "rect"), "fill") == "{wheel.color(-12)}ff"
+  expect tab.attribute(tile(17, 6, part: ".hand"), "transform") == "rotate(-43.2)"
+}
+
+test "a click nudges at the square under it, and a click on an axis does nothing" {
+  tab = open_game()
+  click_square(tab, 0, 1)
+  click_square(tab, 19, 12)
+  click_square(tab, -1, 4)
+  click_square(tab, 4, 0)
+  expect tab.count(css(".tile")) == 2
+  expect tab.count(tile(0, 1)) == 1 and tab.count(tile(19, 12)) == 1
+  expect text_of(tab, ".controls b") == "95% | 12"
+}
+
+test "a finger aims with one tap and nudges with a second, unless that's interrupted" {
+  tab = open_game()
+  tap_square(tab, 3, 4)
+  expect text_of(tab, ".controls b") == "15% | 4"
+  (x, y) = middle_of(3, 4)
+  tab.finger_down(css("#chart"), x, y)
+  tab.cancel_touch()
+  expect tab.count(css(".tile")) == 0
+  tap_square(tab, 3, 4)
+  expect tab.count(tile(3, 4)) == 1
+}
+
+test "the arrow keys wrap round the beat and stop at the hardest nudge" {
+  tab = open_game()
+  for _ in 0..7 { tab.press_in(css("#chart"), "left") }
+  for _ in 0..5 { tab.press("up") }
+  tab.press("right")
+  tab.press("down")
+  tab.press("enter")
+  expect tab.count(tile(19, 11)) == 1
+  expect tab.attribute(css(".aim"), "transform") == "translate(676 54)"
+}
