@@ -11,7 +11,7 @@ header { grid-column: 1 / -1; display: flex; gap: 1rem; align-items: center; jus
 h1 { font-size: clamp(1.4rem, 4vw, 2rem); font-weight: 500; color: var(--brass); }
 h2 { font-size: 1.25rem; font-weight: 500; }
 
-.search { grid-column: -2; display: grid; gap: 0.75rem; align-content: space-between; padding: 1rem 1.25rem; }
+.search { grid-row: span 2; display: grid; gap: 0.75rem; align-content: space-between; padding: 1rem 1.25rem; }
 
 @media (max-width: 860px) {
   main { grid-template-columns: minmax(0, 1fr); max-width: 40rem; padding-inline: 0.6rem; }

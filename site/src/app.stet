@@ -1,6 +1,8 @@
 import ./chart { Chart }
 import ./controls { Controls }
 import ./game
+import ./reading { Reading }
+import ./tape { Tape }
 
 view Page() {
   <main class="dark">
@@ -10,6 +12,7 @@ view Page() {
         <p>"It shrugs off every nudge but one. Follow the colors to find it."</p>
       </hgroup>
     </header>
+    <section class="panel" aria-label="The cricket"><Tape/></section>
     <section class="panel search" aria-label="The chart">
       <div class="row">
         <h2>"Where is the quiet spot?"</h2>
@@ -20,5 +23,6 @@ view Page() {
       <Chart/>
       <Controls/>
     </section>
+    <section class="panel" aria-label="The result"><Reading/></section>
   </main>
 }

@@ -1,4 +1,4 @@
-import test_tabs { BrowserTab, css }
+import test_tabs { BrowserTab, css, wait }
 import ./player { middle_of, open_game, text_of, tile, try_nudge }
 import ./wheel
 
@@ -37,6 +37,7 @@ test "a click nudges at the square under it, and a click on an axis does nothing
   click_square(tab, 19, 12)
   click_square(tab, -1, 4)
   click_square(tab, 4, 0)
+  tab.click("Skip to the result")
   expect tab.count(css(".tile")) == 2
   expect tab.count(tile(0, 1)) == 1 and tab.count(tile(19, 12)) == 1
   expect text_of(tab, ".controls b") == "95% | 12"
@@ -49,8 +50,9 @@ test "a finger aims with one tap and nudges with a second, unless that's interru
   (x, y) = middle_of(3, 4)
   tab.finger_down(css("#chart"), x, y)
   tab.cancel_touch()
-  expect tab.count(css(".tile")) == 0
+  expect text_of(tab, "#verdict") == "Chirp. Chirp. Chirp."
   tap_square(tab, 3, 4)
+  tab.click("Skip to the result")
   expect tab.count(tile(3, 4)) == 1
 }
 
@@ -61,6 +63,7 @@ test "the arrow keys wrap round the beat and stop at the hardest nudge" {
   tab.press("right")
   tab.press("down")
   tab.press("enter")
+  wait(7s)
   expect tab.count(tile(19, 11)) == 1
   expect tab.attribute(css(".aim"), "transform") == "translate(676 54)"
 }

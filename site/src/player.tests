@@ -4,10 +4,15 @@ import test_tabs { BrowserTab, css, open_tab }
 // The tin cricket has its quiet spot at timing 12, which is 60%, and strength 6.
 pub fn open_game() -> BrowserTab { open_tab("/") }
 
-pub fn try_nudge(tab: BrowserTab, timing: Int, strength: Int) {
+pub fn start_nudge(tab: BrowserTab, timing: Int, strength: Int) {
   tab.type("Timing", "{timing}")
   tab.type("Strength", "{strength}")
   tab.click("Nudge")
+}
+
+pub fn try_nudge(tab: BrowserTab, timing: Int, strength: Int) {
+  start_nudge(tab, timing, strength)
+  tab.click("Skip to the result")
 }
 
 pub fn middle_of(timing: Int, strength: Int) -> (F64, F64) {

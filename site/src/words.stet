@@ -1,6 +1,8 @@
 // How the page puts a nudge and its outcome into words.
-import ./beat { Setting }
-import ./outcome { Outcome, half_beat }
+import ./beat { Setting, ticks_per_beat }
+import ./cricket { Breed }
+import ./outcome { Outcome, Shift, half_beat }
+import ./playback { Stage }
 
 pub fn of_setting(setting: Setting) -> Text {
   "Timing {setting.percent()}%, strength {setting.strength}"
@@ -14,4 +16,33 @@ pub fn of_outcome(outcome: Outcome) -> Text {
     :shifted(shift) if shift < 0 => "{-shift}% ahead"
     :shifted(shift) => "{shift}% behind"
   }
+}
+
+pub fn headline(stage: Stage) -> Text {
+  match stage {
+    :idle => "Chirp. Chirp. Chirp."
+    :waiting => "Here it comes…"
+    :recovering => "Listen…"
+    :over(:quiet) => "Quiet, at last."
+    :over(outcome) => of_outcome(outcome)
+  }
+}
+
+pub fn detail(stage: Stage, breed: Breed) -> Text {
+  match stage {
+    :idle => "It keeps perfect time with the click. Pick a square on the chart to nudge it."
+    :waiting => "Each trial starts in step with the click."
+    :recovering => "Will it settle ahead of the click, or behind?"
+    :over(:quiet) =>
+      "That nudge exactly canceled its swing, and left the spring nothing to build on."
+    :over(:shifted(shift)) => "It recovered, and {against_click(shift, breed)}."
+  }
+}
+
+fn against_click(shift: Shift, breed: Breed) -> Text {
+  if shift == 0 { return "chirps right on the click again" }
+  if shift == half_beat { return "now chirps midway between the clicks" }
+  ms = F64(shift.abs() * breed.beat_ms) / F64(ticks_per_beat)
+  side = if shift < 0 { "before" } else { "after" }
+  "now chirps {ms.to_fixed(0)} ms {side} each click"
 }

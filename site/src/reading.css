@@ -1,0 +1,14 @@
+.reading {
+  display: grid;
+  grid-template-columns: minmax(8.5rem, 36%) 1fr;
+  gap: 1rem;
+  align-items: center;
+  height: 100%;
+  min-height: 8.75rem;
+  padding: 0.5rem 1rem;
+}
+
+.words { display: grid; gap: 0.4rem; justify-items: start; outline: none; }
+h2 { font-size: 1.5rem; font-weight: 500; }
+.hand { fill: none; stroke: var(--ink); stroke-width: 3.5; stroke-linecap: round; stroke-linejoin: round; }
+.light { fill: var(--moonlight); }
