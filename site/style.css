@@ -33,3 +33,10 @@
   font-size: 13px;
   text-anchor: middle;
 }
+
+.metal-tin { --metal: #a9b8c9; }
+.metal-copper { --metal: #dc8455; }
+.metal-brass { --metal: #d4ad3f; }
+.metal-jade { --metal: #4dbb94; }
+.metal-garnet { --metal: #d6496a; }
+.metal-midnight { --metal: #7178ee; }

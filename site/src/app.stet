@@ -2,6 +2,7 @@ import ./chart { Chart }
 import ./controls { Controls }
 import ./game
 import ./reading { Reading }
+import ./scene { Scene }
 import ./tape { Tape }
 
 view Page() {
@@ -12,7 +13,7 @@ view Page() {
         <p>"It shrugs off every nudge but one. Follow the colors to find it."</p>
       </hgroup>
     </header>
-    <section class="panel" aria-label="The cricket"><Tape/></section>
+    <section class="panel" aria-label="The cricket"><Scene/><Tape/></section>
     <section class="panel search" aria-label="The chart">
       <div class="row">
         <h2>"Where is the quiet spot?"</h2>

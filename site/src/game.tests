@@ -69,3 +69,12 @@ test "a trial waits while its tab is hidden" {
   wait(1s)
   expect text_of(tab, "#verdict") == "Listen…"
 }
+
+test "a hushed cricket falls asleep, and a later nudge wakes it without counting" {
+  tab = open_game()
+  try_nudge(tab, 12, 6)
+  expect tab.name_of(css("#scene")) == "The tin cricket, asleep on a windowsill"
+  try_nudge(tab, 7, 6)
+  expect tab.name_of(css("#scene")) == "The tin cricket, chirping on a windowsill"
+  expect text_of(tab, "#count") == "1 nudge"
+}

@@ -10,7 +10,7 @@ const unit = 1000
 const settled_energy = unit * unit
 const stall_radius = 50
 const stall_energy = stall_radius * stall_radius
-pub const full_turn = ticks_per_beat * unit
+const full_turn = ticks_per_beat * unit
 
 // However twisted it is, a running movement keeps a fifth of its speed.
 pub const slowest_speed = unit / 5
@@ -34,9 +34,12 @@ pub fn Movement.is_stalled(self) -> Bool { @energy < stall_energy }
 // The size of the swing, which is 1 in the settled rhythm.
 pub fn Movement.size(self) -> F64 { F64(@energy).sqrt() / F64(unit) }
 
+// How far round the dot is, from 0 to 1.
+pub fn Movement.turn(self) -> F64 { F64(@phase) / F64(full_turn) }
+
 // Where the dot is: how far to the right of the middle, and how far above it.
 pub fn Movement.position(self) -> (F64, F64) {
-  angle = tau * F64(@phase) / F64(full_turn)
+  angle = tau * @turn()
   (@size() * angle.sin(), @size() * angle.cos())
 }
 

@@ -31,3 +31,6 @@ pub fn Playback.stage_at(self, tick: Size) -> Stage {
   if tick < nudged_at { return :waiting }
   if tick < trial_ticks { :recovering } else { :over(measure(@recording.chirps, nudged_at)) }
 }
+
+// The metronome runs to the end of the trial, in case the cricket recovers, and then stops too.
+pub fn Playback.is_hushed_at(self, tick: Size) -> Bool { @stage_at(tick) == :over(:quiet) }
