@@ -1,9 +1,14 @@
+import icons { Icon }
 import ./chart { Chart }
 import ./controls { Controls }
+import ./cues
 import ./game
 import ./reading { Reading }
 import ./scene { Scene }
+import ./speaker { Speaker, WebAudio }
 import ./tape { Tape }
+
+with Speaker = WebAudio {}
 
 view Page() {
   <main class="dark">
@@ -12,6 +17,7 @@ view Page() {
         <h1>"Hush the Clockwork Cricket"</h1>
         <p>"It shrugs off every nudge but one. Follow the colors to find it."</p>
       </hgroup>
+      <SoundButton/>
     </header>
     <section class="panel" aria-label="The cricket"><Scene/><Tape/></section>
     <section class="panel search" aria-label="The chart">
@@ -26,4 +32,13 @@ view Page() {
     </section>
     <section class="panel" aria-label="The result"><Reading/></section>
   </main>
+}
+
+view SoundButton() {
+  live label = if cues.is_on { "Mute" } else { "Turn sound on" }
+
+  <button aria-label={@label} on.click={cues.toggle()}>
+    <Icon name={if cues.is_on { icons.volume_2 } else { icons.volume_x }}/>
+    <span class="wide-only">{@label}</span>
+  </button>
 }

@@ -6,13 +6,14 @@ import ./beat { Setting, Timing, timings }
 // on the chart into a spiral.
 pub type Twist = Int where -80 <= it <= 80
 
-pub table Breed | title: Str | beat_ms: Int | twist: Twist {
-  tin           | "Tin"      | 800          | 0
-  copper        | "Copper"   | 740          | 20
-  brass         | "Brass"    | 680          | -35
-  jade          | "Jade"     | 780          | 50
-  garnet        | "Garnet"   | 620          | -65
-  midnight      | "Midnight" | 700          | 80
+// `hz` is the pitch of a breed's chirp, which is a trill of several `pulses`.
+pub table Breed | title: Str | beat_ms: Int | twist: Twist | hz: Int | pulses: Size {
+  tin           | "Tin"      | 800          | 0            | 3100    | 3
+  copper        | "Copper"   | 740          | 20           | 2700    | 4
+  brass         | "Brass"    | 680          | -35          | 2400    | 3
+  jade          | "Jade"     | 780          | 50           | 3500    | 5
+  garnet        | "Garnet"   | 620          | -65          | 3800    | 2
+  midnight      | "Midnight" | 700          | 80           | 2100    | 4
 }
 
 pub Breed is Json

@@ -1,0 +1,68 @@
+// What's heard at each tick, and the pure tones that each sound is made of.
+import ./beat { Strength, strengths, ticks_per_beat }
+import ./cricket { Breed }
+import ./playback { Playback }
+import ./trial
+
+pub type Sound = click | chirp(breed: Breed, swing: F64) | knock(Strength)
+
+// A sine wave that glides from `hz` to `end_hz` as it dies away. Its times are in seconds.
+pub data Tone { hz: F64, end_hz: F64, length: F64, volume: F64, delay: F64 = 0.0 }
+
+const pulse_gap = 0.032
+
+pub fn sounds_at(playback: Playback, tick: Size) -> List<Sound> {
+  var sounds = List<Sound>()
+  if tick % ticks_per_beat == 0 and not playback.is_hushed_at(tick) { sounds.push(:click) }
+  if playback.recording.chirps_at(tick) {
+    // A nudge may land on this same tick, but it's the swing before it that made the chirp.
+    swing = playback.recording.movement_at(max(tick - 1, 0)).size()
+    sounds.push(:chirp(playback.cricket.breed, swing))
+  }
+
+  if playback.setting is some(setting) and tick == trial.nudge_tick(setting) {
+    sounds.push(:knock(setting.strength))
+  }
+
+  sounds
+}
+
+// Each sound comes from its own side of the picture, which makes their order easier to hear.
+pub table pan(sound: Sound) -> F64 {
+  :click => 0.5
+  else   => -0.35
+}
+
+pub fn tones(sound: Sound) -> List<Tone> {
+  match sound {
+    :click => [
+      Tone { hz: 1050.0, end_hz: 900.0, length: 0.06, volume: 0.25 },
+      Tone { hz: 1700.0, end_hz: 1500.0, length: 0.025, volume: 0.1 },
+    ]
+    :chirp(breed, swing) => trill(breed, swing)
+    :knock(strength) => clank(F64(strength) / F64(strengths))
+  }
+}
+
+// A chirp from a small swing is faint and flat, and one from a wild swing is loud and sharp.
+fn trill(breed: Breed, swing: F64) -> List<Tone> {
+  vigor = min(swing, 1.5)
+  hz = F64(breed.hz) * (0.8 + 0.2 * vigor)
+  List.filled_by(breed.pulses, pulse => {
+    Tone {
+      hz,
+      end_hz: hz * 0.94,
+      length: 0.07,
+      volume: 0.14 * vigor,
+      delay: F64(pulse) * pulse_gap,
+    }
+  })
+}
+
+fn clank(force: F64) -> List<Tone> {
+  [
+    Tone { hz: 220.0, end_hz: 70.0, length: 0.25, volume: 0.1 + 0.2 * force },
+    Tone { hz: 587.0, end_hz: 580.0, length: 0.5, volume: 0.03 + 0.08 * force },
+    Tone { hz: 1390.0, end_hz: 1380.0, length: 0.3, volume: 0.05 * force },
+  ]
+}
