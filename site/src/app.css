@@ -1,19 +1,25 @@
 main {
   display: grid;
-  grid-template-columns: minmax(0, 5fr) minmax(0, 7fr);
+  grid-template-columns: minmax(0, 1fr);
   gap: 0.9rem;
-  max-width: 80rem;
+
+  /* The drawings grow with the width, so a short window gets a narrower page. */
+  max-width: clamp(62rem, 168dvh, 92rem);
   margin-inline: auto;
   padding: 1rem 1.5rem 2.5rem;
 }
 
-header { grid-column: 1 / -1; display: flex; gap: 1rem; align-items: center; justify-content: space-between; }
+header { display: flex; gap: 1rem; align-items: center; justify-content: space-between; }
 h1 { font-size: clamp(1.4rem, 4vw, 2rem); font-weight: 500; color: var(--brass); }
-h2 { font-size: 1.25rem; font-weight: 500; }
+h2 { font: 500 1.4rem var(--font-heading); }
 
-.search { grid-row: span 2; display: grid; gap: 0.75rem; align-content: space-between; padding: 1rem 1.25rem; }
+.bench { display: grid; grid-template: auto 1fr / minmax(0, 5fr) minmax(0, 7fr); gap: 0.9rem; margin: 0; padding: 0; }
+.search { grid-row: span 2; display: grid; gap: 0.5rem; align-content: space-between; padding: 0.8rem 1.25rem 1rem; }
+.heading { outline: none; }
+.heading .row { min-height: 2rem; }
 
 @media (max-width: 860px) {
-  main { grid-template-columns: minmax(0, 1fr); max-width: 40rem; padding-inline: 0.6rem; }
+  main { max-width: 40rem; gap: 0.6rem; padding-inline: 0.6rem; }
+  .bench { grid-template: none / minmax(0, 1fr); gap: 0.6rem; }
   .search { padding: 0.75rem; }
 }

@@ -1,12 +1,15 @@
 import icons { Icon }
+import widgets/tabs
 import ./chart { Chart }
 import ./controls { Controls }
 import ./cues
 import ./game
+import ./picker { Picker }
 import ./reading { Reading }
 import ./scene { Scene }
 import ./speaker { Speaker, WebAudio }
 import ./tape { Tape }
+import ./words
 
 with Speaker = WebAudio {}
 
@@ -19,18 +22,12 @@ view Page() {
       </hgroup>
       <SoundButton/>
     </header>
-    <section class="panel" aria-label="The cricket"><Scene/><Tape/></section>
-    <section class="panel search" aria-label="The chart">
-      <div class="row">
-        <h2>"Where is the quiet spot?"</h2>
-        <span id="count" class="end muted">
-          {game.current.tried.size.with_noun("nudge", "nudges")}
-        </span>
-      </div>
-      <Chart/>
-      <Controls/>
-    </section>
-    <section class="panel" aria-label="The result"><Reading/></section>
+    <Picker/>
+    <tabs.Panel id="crickets" class="bench">
+      <section class="panel" aria-label="The cricket"><Scene/><Tape/></section>
+      <Search/>
+      <section class="panel" aria-label="The result"><Reading/></section>
+    </tabs.Panel>
   </main>
 }
 
@@ -41,4 +38,25 @@ view SoundButton() {
     <Icon name={if cues.is_on { icons.volume_2 } else { icons.volume_x }}/>
     <span class="wide-only">{@label}</span>
   </button>
+}
+
+view Search() {
+  <section class="panel search" aria-label="The chart">
+    <div class="heading" tabindex="-1">
+      <div class="row">
+        <h2>
+          if game.current.is_won() { "You found it." } else { "Find the quiet spot" }
+        </h2>
+        <span id="count" class="end muted">
+          {game.current.tried.size.with_noun("nudge", "nudges")}
+        </span>
+        if game.current.is_won() {
+          <button class="small" on.click={game.wind_up()}>"Wind it up"</button>
+        }
+      </div>
+      <p id="advice" class="muted">{words.advice(game.progress)}</p>
+    </div>
+    <Chart/>
+    <Controls/>
+  </section>
 }

@@ -1,6 +1,6 @@
 // What makes one cricket differ from another.
 import json { Json }
-import ./beat { Setting, Timing, timings }
+import ./beat { Setting, Timing, strengths, timings }
 
 // How much faster a movement runs when it's nearly still, in percent. It's what curls the colors
 // on the chart into a spiral.
@@ -18,7 +18,14 @@ pub table Breed | title: Str | beat_ms: Int | twist: Twist | hz: Int | pulses: S
 
 pub Breed is Json
 
-pub type Swing = Int where 3 <= it <= 10
+// A spot keeps two rows clear above and below it, so that the colors have room to wheel.
+const least_swing = 3
+const most_swing = strengths - 2
+pub const hiding_places = (most_swing - least_swing + 1) * timings
+
+pub type Swing = Int where least_swing <= it <= most_swing
+pub type Place = Int where 0 <= it < hiding_places
+pub type Shuffle = Int where 0 < it < hiding_places
 
 // The player can't see `swing`, which is the size of the settled swing in steps of strength, or
 // `lever`, which is the point in the beat at which a nudge pushes straight along with that swing.
@@ -27,4 +34,16 @@ pub data Cricket is Json { breed: Breed, swing: Swing, lever: Timing }
 // The nudge that exactly cancels the swing. The simulation never looks at this.
 pub fn Cricket.quiet_spot(self) -> Setting {
   Setting { timing: (@lever + timings / 2) % timings, strength: @swing }
+}
+
+pub fn hiding_at(breed: Breed, place: Place) -> Cricket {
+  Cricket { breed, swing: least_swing + place / timings, lever: place % timings }
+}
+
+// The same toy, with its spot somewhere else.
+pub fn Cricket.shuffled(self, shuffle: Shuffle) -> Cricket {
+  claim result.breed == @breed and result.quiet_spot() != @quiet_spot()
+
+  place = (@swing - least_swing) * timings + @lever
+  hiding_at(@breed, (place + shuffle) % hiding_places)
 }

@@ -1,17 +1,9 @@
 import test_tabs { wait }
-import ./player { open_game, start_nudge, text_of, try_nudge }
-import ./score { Sound }
+import ./player { Earplugs, open_game, start_nudge, text_of }
 
-type Ear {}
+with test_tabs, Speaker = Earplugs {}
 
-Ear is Speaker {
-  fn wake(self) {}
-  fn play(self, _sound: Sound, _at_ms: F64) {}
-  fn cancel(self) {}
-}
-
-test "the chirps that are played trail the clicks by the shift that's shown"
-    with test_tabs, Speaker = Ear {} {
+test "the chirps that are played trail the clicks by the shift that's shown" {
   tab = open_game()
   tab.set_frame_rate(each(60, 5))
   start_nudge(tab, 7, 6)
@@ -30,7 +22,7 @@ test "the chirps that are played trail the clicks by the shift that's shown"
   expect text_of(tab, "#verdict") == "13% behind"
 }
 
-test "finding the spot brings real quiet" with test_tabs, Speaker = Ear {} {
+test "finding the spot brings real quiet" {
   tab = open_game()
   start_nudge(tab, 12, 6)
   wait(12s)
@@ -38,16 +30,17 @@ test "finding the spot brings real quiet" with test_tabs, Speaker = Ear {} {
   expect Speaker.play.calls.count(call => call.args.sound is :click) == 8
 }
 
-test "skipping doesn't play the sounds that were skipped" with test_tabs, Speaker = Ear {} {
+test "skipping doesn't play the sounds that were skipped" {
   tab = open_game()
-  try_nudge(tab, 7, 6)
+  start_nudge(tab, 7, 6)
+  canceled = Speaker.cancel.calls.size
+  tab.click("Skip to the result")
   wait(2s)
-  expect Speaker.cancel.calls.size == 2 and Speaker.play.calls.size > 0
+  expect Speaker.cancel.calls.size == canceled + 1 and Speaker.play.calls.size > 0
   expect not Speaker.play.calls.any(call => call.args.sound is :knock(_))
 }
 
-test "the page is silent until it's asked, and a nudge doesn't unmute it"
-    with test_tabs, Speaker = Ear {} {
+test "the page is silent until it's asked, and a nudge doesn't unmute it" {
   tab = open_game()
   wait(2s)
   expect Speaker.play.calls.is_empty()

@@ -1,17 +1,23 @@
 // The state of the game, and what the player can do to it.
+import storage
 import ./beat { Setting }
-import ./cricket { Cricket }
+import ./cricket { Breed, hiding_places }
 import ./cues
-import ./hunt { Hunt }
 import ./playback { Playback }
+import ./shelf { Shelf }
 import ./trial { trial_ticks }
 
-pub var current = Hunt(Cricket { breed: :tin, swing: 6, lever: 2 })
+var first_shelf = Shelf(Random.below(1_000_000_000))
+live saved = storage.slot("shelf", @first_shelf)
+
+pub live progress = @saved.value
+pub live current = @progress.current()
+pub live marks = @current.marks()
+
 pub var aim = Setting { timing: 5, strength: 9 }
 pub var playing = playback.left_alone(@current.cricket)
 var ticks_played = 0.0
 
-pub live marks = @current.marks()
 pub live tick = Size(@ticks_played.to_int_clamped())
 pub live stage = @playing.stage_at(@tick)
 
@@ -27,19 +33,33 @@ task keep_time {
   }
 }
 
+// The windowsill follows the shelf, whether it was this tab or another that changed it.
+task bring_out_cricket {
+  restart on @current.cricket, @current.is_won()
+
+  chosen = @current.cricket
+  if @current.is_won() {
+    @aim = chosen.quiet_spot()
+    play(playback.nudged(chosen, @aim), from: trial_ticks)
+  } else {
+    play(playback.left_alone(chosen))
+  }
+}
+
 // A nudge goes on the chart at the moment that its trial ends.
 fn run_to(ticks: F64) {
   was_under_way = @stage.is_under_way()
   @ticks_played = ticks
   if was_under_way and @stage is :over(_) and @playing.setting is some(setting) {
-    @current.note(setting)
+    nudged = @playing.cricket
+    @saved.change(it => it.note(nudged, setting))
   }
 }
 
-fn play(take next: Playback) {
+fn play(take next: Playback, from: Size = 0) {
   @playing = next
-  @ticks_played = 0.0
-  cues.jump_to(0)
+  @ticks_played = F64(from)
+  cues.jump_to(from)
 }
 
 pub fn aim_at(setting: Setting) { @aim = setting }
@@ -50,16 +70,23 @@ pub fn skip_to_result() {
   cues.jump_to(trial_ticks)
 }
 
-// A trial that's cut short still counts. If it was the one that brings quiet, the quiet stands.
+// A trial that's cut short still counts. If it wins the hunt, the quiet stands.
 pub fn nudge() {
   cues.start_unless_muted()
-  if @stage.is_under_way() {
-    skip_to_result()
-    if @stage == :over(:quiet) {
-      @aim = @playing.cricket.quiet_spot()
-      return
-    }
-  }
-
+  was_won = @current.is_won()
+  skip_to_result()
+  if @current.is_won() and not was_won { return }
   play(playback.nudged(@current.cricket, @aim))
+}
+
+pub fn choose(breed: Breed) {
+  if breed == @current.cricket.breed { return }
+  skip_to_result()
+  @saved.change(it => it.choose(breed))
+}
+
+pub fn wind_up() {
+  breed = @current.cricket.breed
+  shuffle = 1 + Random.below(hiding_places - 1)
+  @saved.change(it => it.wind_up(breed, shuffle))
 }

@@ -1,8 +1,9 @@
 import test_tabs { css, wait }
-import ./player { open_game, start_nudge, text_of, tile, try_nudge }
+import ./player { Earplugs, open_game, start_nudge, text_of, tile, try_nudge }
+import ./speaker { Speaker }
 import ./wheel
 
-with test_tabs
+with test_tabs, Speaker = Earplugs {}
 
 test "a trial plays for eight beats, and only then colors its square" {
   tab = open_game()

@@ -1,12 +1,16 @@
 // One search for one cricket's quiet spot.
 import json { Json }
 import ./beat { Setting, all_settings }
-import ./cricket { Cricket }
+import ./cricket { Cricket, Shuffle }
 import ./outcome { Outcome }
 import ./trial { outcome_of }
 
 // Only the settings are kept. Their outcomes are measured afresh, so they can't go stale.
-pub type Hunt { pub readonly cricket: Cricket, pub readonly tried: List<Setting> }
+pub type Hunt {
+  pub readonly cricket: Cricket,
+  pub readonly tried: List<Setting>,
+  earlier_best: Size? = none,
+}
   // No nudge counts twice, and none counts after the one that brought quiet.
   // allow(slow-guard): The chart has only 240 squares.
   claim every later in 0..@tried.size {
@@ -31,6 +35,22 @@ pub fn Hunt.note(edit self, setting: Setting) {
 
   if @is_won() or @tried.has(setting) { return }
   @tried.push(setting)
+}
+
+// The fewest nudges that this breed has been hushed in.
+pub fn Hunt.best(self) -> Size? {
+  if not @is_won() { return @earlier_best }
+  min(@tried.size, @earlier_best else @tried.size)
+}
+
+pub fn Hunt.wind_up(edit self, shuffle: Shuffle) {
+  claim @best() == (old self).best() and @cricket.breed == old @cricket.breed
+
+  // A search that's under way is never thrown away.
+  claim if not (old self).is_won() { identical(self, old self) }
+
+  if not @is_won() { return }
+  self = Hunt { cricket: @cricket.shuffled(shuffle), tried: [], earlier_best: @best() }
 }
 
 // The squares that have been tried, or the whole chart once the hunt is won.

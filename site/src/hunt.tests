@@ -19,3 +19,14 @@ test "finding the spot ends the count and fills the chart" {
   expect Set.of(hunt.marks().map(mark => mark.setting)).size == 240
   expect hunt.marks().filter(mark => mark.outcome == :quiet).map(mark => mark.setting) == [spot]
 }
+
+test "the best is the shortest hunt so far" {
+  var hunt = Hunt(tin)
+  expect hunt.best() is none
+  for (misses, best) in [(2, 3), (4, 3), (1, 2)] {
+    for timing in 0..misses { hunt.note(Setting { timing, strength: 1 }) }
+    hunt.note(hunt.cricket.quiet_spot())
+    expect hunt.best() == best
+    hunt.wind_up(37)
+  }
+}

@@ -1,8 +1,37 @@
 // Steps and questions that the page tests share.
-import test_tabs { BrowserTab, css, open_tab }
+import json
+import test_tabs { BrowserTab, css, open_blank_tab }
+import ./score { Sound }
+import ./speaker { Speaker }
+
+pub data Earplugs {}
+
+pub Earplugs is Speaker {
+  fn wake(self) {}
+  fn play(self, _sound: Sound, _at_ms: F64) {}
+  fn cancel(self) {}
+}
+
+fn saved_hunt(breed: Str, swing: Int, lever: Int) -> Text {
+  json.fill(`{"cricket":{"breed":?,"swing":?,"lever":?},"tried":[]}`, breed, swing, lever)
+}
 
 // The tin cricket has its quiet spot at timing 12, which is 60%, and strength 6.
-pub fn open_game() -> BrowserTab { open_tab("/") }
+pub fn open_game() -> BrowserTab {
+  hunts = [
+    saved_hunt("tin", 6, 2),
+    saved_hunt("copper", 3, 10),
+    saved_hunt("brass", 10, 9),
+    saved_hunt("jade", 9, 0),
+    saved_hunt("garnet", 4, 15),
+    saved_hunt("midnight", 7, 18),
+  ]
+
+  tab = open_blank_tab()
+  tab.store(:local, "shelf", `{"chosen":"tin","hunts":[` + hunts.join(",") + `]}`)
+  tab.visit("/")
+  tab
+}
 
 pub fn start_nudge(tab: BrowserTab, timing: Int, strength: Int) {
   tab.type("Timing", "{timing}")

@@ -9,6 +9,6 @@
 }
 
 .words { display: grid; gap: 0.4rem; justify-items: start; outline: none; }
-h2 { font-size: 1.5rem; font-weight: 500; }
+h2 { font: 500 1.6rem var(--font-heading); }
 .hand { fill: none; stroke: var(--ink); stroke-width: 3.5; stroke-linecap: round; stroke-linejoin: round; }
 .light { fill: var(--moonlight); }

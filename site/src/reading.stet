@@ -15,6 +15,8 @@ pub view Reading() {
       </div>
       if game.stage.is_under_way() {
         <button class="small" on.click={game.skip_to_result()}>"Skip to the result"</button>
+      } else if game.current.is_won() and game.progress.still_chirping() is some(next) {
+        <button class="small" on.click={game.choose(next)}>"Next cricket"</button>
       }
     </div>
   </div>

@@ -1,8 +1,10 @@
 // How the page puts a nudge and its outcome into words.
 import ./beat { Setting, ticks_per_beat }
 import ./cricket { Breed }
+import ./hunt { Hunt }
 import ./outcome { Outcome, Shift, half_beat }
 import ./playback { Stage }
+import ./shelf { Shelf }
 
 pub fn of_setting(setting: Setting) -> Text {
   "Timing {setting.percent()}%, strength {setting.strength}"
@@ -45,4 +47,28 @@ fn against_click(shift: Shift, breed: Breed) -> Text {
   ms = F64(shift.abs() * breed.beat_ms) / F64(ticks_per_beat)
   side = if shift < 0 { "before" } else { "after" }
   "now chirps {ms.to_fixed(0)} ms {side} each click"
+}
+
+pub fn of_hunt(hunt: Hunt) -> Text {
+  best = hunt.best() else return "Chirping"
+  "Best: {best.with_noun("nudge", "nudges")}"
+}
+
+pub fn advice(shelf: Shelf) -> Text {
+  if shelf.still_chirping() is none {
+    "All six are hushed, and the whole street can sleep. Wind one up to hide its spot again."
+  } else if shelf.current().is_won() {
+    "Every color meets at the quiet spot. Pick any square to hear it, or wind up for a new hunt."
+  } else {
+    hint(shelf.current().cricket.breed)
+  }
+}
+
+table hint(breed: Breed) -> Str {
+  :tin      => "Pick a square. Hard nudges tell you most, and Tin's arrows point roughly toward the spot."
+  :copper   => "Copper hurries when its swing is small, so its arrows bend as they near the spot."
+  :brass    => "Brass dawdles when its swing is small, so its colors curl the other way."
+  :jade     => "Don't trust Jade's arrows. Look for where the color changes fastest."
+  :garnet   => "Watch Garnet's tape. The flatter the wave just after the nudge, the closer you are."
+  :midnight => "Midnight winds its colors tightest of all. Surround the place where they all meet."
 }

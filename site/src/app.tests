@@ -1,0 +1,88 @@
+import test_tabs { BrowserTab, css, open_blank_tab, open_tab, wait }
+import ./player { Earplugs, open_game, start_nudge, text_of, tile, try_nudge }
+
+with test_tabs, Speaker = Earplugs {}
+
+fn choose(tab: BrowserTab, breed: Str) { tab.click(css("[role=tab]", showing: breed)) }
+
+test "each cricket keeps its own chart, through a switch in mid-trial and a reload" {
+  tab = open_game()
+  start_nudge(tab, 7, 6)
+  choose(tab, "Jade")
+  wait(7s)
+  expect tab.count(css(".tile")) == 0 and text_of(tab, "#verdict") == "Chirp. Chirp. Chirp."
+  tab.reload()
+  expect tab.name_of(css("#scene")) == "The jade cricket, chirping on a windowsill"
+  choose(tab, "Tin")
+  expect tab.name_of(tile(7, 6)) == "Timing 35%, strength 6: 13% behind"
+}
+
+test "choosing the cricket that's already out doesn't disturb its trial" {
+  tab = open_game()
+  start_nudge(tab, 7, 6)
+  wait(2s)
+  choose(tab, "Tin")
+  expect text_of(tab, "#verdict") == "Listen…"
+}
+
+test "a hushed cricket stays hushed until it's wound up, and then its spot has moved" {
+  tab = open_game()
+  try_nudge(tab, 7, 6)
+  try_nudge(tab, 12, 6)
+  tab.reload()
+  expect text_of(tab, "#verdict") == "Quiet, at last."
+  tab.click("Wind it up")
+  expect tab.count(css(".tile")) == 0 and text_of(tab, "#verdict") == "Chirp. Chirp. Chirp."
+  try_nudge(tab, 12, 6)
+  expect tab.count(css(".tile")) == 1
+  expect text_of(tab, "[aria-selected=true]") == "Tin Best: 2 nudges"
+}
+
+test "hushing all six ends the night" {
+  tab = open_game()
+  for (timing, strength) in [(12, 6), (0, 3), (19, 10), (10, 9), (5, 4)] {
+    try_nudge(tab, timing, strength)
+    tab.click("Next cricket")
+  }
+
+  try_nudge(tab, 8, 7)
+  expect text_of(tab, "#advice").starts_with("All six are hushed")
+  expect not tab.is_visible("Next cricket")
+}
+
+test "two tabs that nudge at once share one chart" {
+  (first, second) = (open_game(), open_tab("/"))
+  start_nudge(first, 7, 6)
+  start_nudge(second, 17, 6)
+  wait(7s)
+  expect text_of(first, "#count") == "2 nudges" and text_of(second, "#count") == "2 nudges"
+}
+
+test "a trial is abandoned if another tab winds its cricket up" {
+  (first, second) = (open_game(), open_tab("/"))
+  try_nudge(first, 12, 6)
+  expect text_of(second, "#verdict") == "Quiet, at last."
+  start_nudge(second, 7, 6)
+  first.click("Wind it up")
+  wait(7s)
+  expect text_of(second, "#count") == "0 nudges"
+  expect text_of(second, "#verdict") == "Chirp. Chirp. Chirp."
+}
+
+test "a first visit, or a save that can't be read, starts a game that lasts" {
+  tab = open_blank_tab()
+  tab.store(:local, "shelf", each(none, some(`{"chosen":"jade","hunts":[]}`)))
+  tab.visit("/")
+  try_nudge(tab, 7, 12)
+  before = tab.name_of(tile(7, 12))
+  tab.reload()
+  expect tab.name_of(tile(7, 12)) == before
+}
+
+test "the game goes on when nothing can be saved" {
+  tab = open_game()
+  tab.set_storage_full(true)
+  try_nudge(tab, 7, 6)
+  try_nudge(tab, 12, 6)
+  expect text_of(tab, "#count") == "2 nudges" and tab.count(css(".tile")) == 240
+}
