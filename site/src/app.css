@@ -15,6 +15,9 @@ h2 { font: 500 1.4rem var(--font-heading); }
 
 .bench { display: grid; grid-template: auto 1fr / minmax(0, 5fr) minmax(0, 7fr); gap: 0.9rem; margin: 0; padding: 0; }
 .search { grid-row: span 2; display: grid; gap: 0.5rem; align-content: space-between; padding: 0.8rem 1.25rem 1rem; }
+.windowsill { position: relative; }
+.peek { position: absolute; inset: 0.5rem 0.5rem auto auto; }
+.peek small { color: #aab2d6; font-size: 0.72rem; }
 .heading { outline: none; }
 .heading .row { min-height: 2rem; }
 

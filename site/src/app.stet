@@ -10,6 +10,7 @@ import ./scene { Scene }
 import ./speaker { Speaker, WebAudio }
 import ./tape { Tape }
 import ./words
+import ./works { Works }
 
 with Speaker = WebAudio {}
 
@@ -24,7 +25,7 @@ view Page() {
     </header>
     <Picker/>
     <tabs.Panel id="crickets" class="bench">
-      <section class="panel" aria-label="The cricket"><Scene/><Tape/></section>
+      <Windowsill/>
       <Search/>
       <section class="panel" aria-label="The result"><Reading/></section>
     </tabs.Panel>
@@ -40,6 +41,21 @@ view SoundButton() {
   </button>
 }
 
+view Windowsill() {
+  <section class="panel windowsill" aria-label="The cricket">
+    if game.is_peeking { <Works/> } else { <Scene/> }
+    <Tape/>
+    <div class="peek row">
+      if not game.current.is_won() and not game.current.has_peeked {
+        <small>"A hunt with a peek sets no best."</small>
+      }
+      <button class="small" on.click={game.toggle_peek()}>
+        if game.is_peeking { "Close it up" } else { "Peek inside" }
+      </button>
+    </div>
+  </section>
+}
+
 view Search() {
   <section class="panel search" aria-label="The chart">
     <div class="heading" tabindex="-1">
@@ -47,9 +63,7 @@ view Search() {
         <h2>
           if game.current.is_won() { "You found it." } else { "Find the quiet spot" }
         </h2>
-        <span id="count" class="end muted">
-          {game.current.tried.size.with_noun("nudge", "nudges")}
-        </span>
+        <span id="count" class="end muted">{words.tally(game.current)}</span>
         if game.current.is_won() {
           <button class="small" on.click={game.wind_up()}>"Wind it up"</button>
         }

@@ -16,6 +16,7 @@ pub live marks = @current.marks()
 
 pub var aim = Setting { timing: 5, strength: 9 }
 pub var playing = playback.left_alone(@current.cricket)
+pub var is_peeking = false
 var ticks_played = 0.0
 
 pub live tick = Size(@ticks_played.to_int_clamped())
@@ -37,6 +38,7 @@ task keep_time {
 task bring_out_cricket {
   restart on @current.cricket, @current.is_won()
 
+  @is_peeking = false
   chosen = @current.cricket
   if @current.is_won() {
     @aim = chosen.quiet_spot()
@@ -89,4 +91,10 @@ pub fn wind_up() {
   breed = @current.cricket.breed
   shuffle = 1 + Random.below(hiding_places - 1)
   @saved.change(it => it.wind_up(breed, shuffle))
+}
+
+pub fn toggle_peek() {
+  @is_peeking = not @is_peeking
+  breed = @current.cricket.breed
+  if @is_peeking { @saved.change(it => it.peek(breed)) }
 }

@@ -9,6 +9,7 @@ import ./trial { outcome_of }
 pub type Hunt {
   pub readonly cricket: Cricket,
   pub readonly tried: List<Setting>,
+  pub readonly has_peeked: Bool = false,
   earlier_best: Size? = none,
 }
   // No nudge counts twice, and none counts after the one that brought quiet.
@@ -37,9 +38,15 @@ pub fn Hunt.note(edit self, setting: Setting) {
   @tried.push(setting)
 }
 
-// The fewest nudges that this breed has been hushed in.
+pub fn Hunt.peek(edit self) {
+  claim @best() == (old self).best()
+
+  if not @is_won() { @has_peeked = true }
+}
+
+// The fewest nudges that this breed has been hushed in, without a peek.
 pub fn Hunt.best(self) -> Size? {
-  if not @is_won() { return @earlier_best }
+  if not @is_won() or @has_peeked { return @earlier_best }
   min(@tried.size, @earlier_best else @tried.size)
 }
 

@@ -24,7 +24,7 @@ pub fn nudged(cricket: Cricket, setting: Setting) -> Playback {
 
 pub fn Playback.tick_ms(self) -> F64 { F64(@cricket.breed.beat_ms) / F64(ticks_per_beat) }
 
-pub fn Playback.nudge_tick(self) -> Int? { trial.nudge_tick(try @setting) }
+pub fn Playback.nudge_tick(self) -> Size? { trial.nudge_tick(try @setting) }
 
 pub fn Playback.stage_at(self, tick: Size) -> Stage {
   nudged_at = @nudge_tick() else return :idle

@@ -57,9 +57,9 @@ view Night() {
   for n in 1..60 {
     <circle class="star" cx={n * n * 37 % 509} cy={n * 53 % 173} r={0.5 + F64(n % 3) * 0.35}/>
   }
-  <circle cx="446" cy="56" r="62" fill="url(#glow)"/>
-  <circle class="moon" cx="446" cy="56" r="24"/>
-  <path class="craters" d="M438 48h0M455 60h0M441 66h0"/>
+  <circle cx="446" cy="80" r="62" fill="url(#glow)"/>
+  <circle class="moon" cx="446" cy="80" r="24"/>
+  <path class="craters" d="M438 72h0M455 84h0M441 90h0"/>
   <path class="rooftops" d={rooftops}/>
   for (x, y) in [(16, 206), (44, 206), (30, 232), (356, 232), (403, 162), (488, 192)] key x {
     <rect class="window" x={x} y={y} width="8" height="12" rx="1"/>

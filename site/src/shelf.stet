@@ -41,3 +41,5 @@ pub fn Shelf.note(edit self, nudged: Cricket, setting: Setting) {
 pub fn Shelf.wind_up(edit self, breed: Breed, shuffle: Shuffle) {
   @hunts[Int(breed)].wind_up(shuffle)
 }
+
+pub fn Shelf.peek(edit self, breed: Breed) { @hunts[Int(breed)].peek() }

@@ -50,8 +50,13 @@ fn against_click(shift: Shift, breed: Breed) -> Text {
 }
 
 pub fn of_hunt(hunt: Hunt) -> Text {
-  best = hunt.best() else return "Chirping"
+  best = hunt.best() else return if hunt.is_won() { "Hushed" } else { "Chirping" }
   "Best: {best.with_noun("nudge", "nudges")}"
+}
+
+pub fn tally(hunt: Hunt) -> Text {
+  nudges = hunt.tried.size.with_noun("nudge", "nudges")
+  if hunt.has_peeked { "{nudges} and a peek" } else { nudges }
 }
 
 pub fn advice(shelf: Shelf) -> Text {

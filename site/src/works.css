@@ -1,0 +1,22 @@
+.works {
+  --swing: #7fdcff;
+  --still: #ff8fa3;
+  display: grid;
+  grid-template-columns: 58% 1fr;
+  align-items: center;
+  aspect-ratio: 510 / 300;
+  background: #0e2447;
+}
+
+.lesson { display: grid; gap: 0.6em; padding: 2.5rem 0.75rem 0.25rem 0; font-size: clamp(0.72rem, 1.15vw, 0.95rem); line-height: 1.35; }
+.swing { color: var(--swing); }
+.push { color: var(--brass); }
+.still { color: var(--still); }
+
+.ring { fill: none; stroke: #ffffff26; stroke-width: 7; }
+.pin { stroke: #ffffff55; stroke-dasharray: 3 4; }
+.middle { fill: var(--still); }
+.trail { fill: none; stroke: var(--swing); stroke-width: 1.5; }
+.shove { stroke: var(--brass); stroke-width: 3; stroke-linecap: round; }
+.landing { fill: var(--brass); }
+.dot { fill: var(--swing); }
