@@ -5,8 +5,9 @@
 /* It's always night here, whatever the device prefers. */
 :root {
   color-scheme: dark;
-  --background: #0c1122;
-  --card: #151c33;
+  --background: light-dark(white, #0c1122);
+  --muted-foreground: light-dark(#4a5373, #a6afce);
+  --card: light-dark(white, #151c33);
   --border: #29334f;
   --ink: #0a0e1c;
   --brass: #f0c069;
@@ -14,6 +15,10 @@
   --radius: 10px;
   --font-heading: "Iowan Old Style", "Palatino Linotype", Palatino, Georgia, serif;
 }
+
+main button:not(.primary, [role=tab]) { background: #2b3660; }
+main button:not(.primary, [role=tab]):hover { background: #3a4875; }
+main :is(h2, p) { margin: 0; }
 
 .panel {
   background: var(--card);

@@ -6,12 +6,13 @@ main {
   /* The drawings grow with the width, so a short window gets a narrower page. */
   max-width: clamp(62rem, 168dvh, 92rem);
   margin-inline: auto;
-  padding: 1rem 1.5rem 2.5rem;
+  padding: 1rem 1.5rem;
 }
 
 header { display: flex; gap: 1rem; align-items: center; justify-content: space-between; }
 h1 { font-size: clamp(1.4rem, 4vw, 2rem); font-weight: 500; color: var(--brass); }
 h2 { font: 500 1.4rem var(--font-heading); }
+footer { max-width: 44rem; margin-inline: auto; font-size: 0.8rem; text-align: center; }
 
 .bench { display: grid; grid-template: auto 1fr / minmax(0, 5fr) minmax(0, 7fr); gap: 0.9rem; margin: 0; padding: 0; }
 .search { grid-row: span 2; display: grid; gap: 0.5rem; align-content: space-between; padding: 0.8rem 1.25rem 1rem; }

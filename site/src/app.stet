@@ -29,6 +29,10 @@ view Page() {
       <Search/>
       <section class="panel" aria-label="The result"><Reading/></section>
     </tabs.Panel>
+    <footer class="muted">
+      "Living clocks have quiet spots too. Around 1970, Arthur Winfree stopped the daily rhythm "
+      "of fruit flies with one dim pulse of light, of just the right length at just the right hour."
+    </footer>
   </main>
 }
 

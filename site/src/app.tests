@@ -86,3 +86,23 @@ test "the game goes on when nothing can be saved" {
   try_nudge(tab, 12, 6)
   expect text_of(tab, "#count") == "2 nudges" and tab.count(css(".tile")) == 240
 }
+
+test "the page fits a small phone, before and after a win" {
+  tab = open_game()
+  tab.resize(340, 700)
+  tab.click("Peek inside")
+  expect not tab.overflows_horizontally(css("html, .panel"))
+  try_nudge(tab, 12, 6)
+  expect not tab.overflows_horizontally(css("html, .panel"))
+}
+
+test "the chart stays put while trials come and go" {
+  tab = open_game()
+  tab.resize(each(900, 1280), 800)
+  before = tab.bounding_box(css("#chart"))
+  start_nudge(tab, 7, 6)
+  wait(1200ms)
+  expect tab.bounding_box(css("#chart")) == before
+  tab.click("Skip to the result")
+  expect tab.bounding_box(css("#chart")) == before
+}

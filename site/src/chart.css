@@ -4,6 +4,7 @@ svg:focus:not(:focus-visible) { outline: none; }
 
 .blank { fill: #1e2745; cursor: pointer; }
 .aim { fill: none; stroke: white; stroke-width: 2.5; pointer-events: none; }
+.countdown { fill: none; stroke: white; stroke-width: 4; pointer-events: none; }
 
 .tile { cursor: pointer; }
 .face { animation: appear 0.5s cubic-bezier(0.3, 1.5, 0.6, 1) backwards; }

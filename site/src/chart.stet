@@ -2,6 +2,7 @@
 import ./beat { Setting, Strength, Timing, all_settings, strengths, ticks_per_timing, timings }
 import ./game
 import ./hunt { Mark }
+import ./trial { trial_ticks }
 import ./wheel
 import ./words
 
@@ -53,6 +54,7 @@ pub view Chart() {
     if is_sure { game.nudge() }
   }
 
+  // allow(a11y): The arrow keys and Enter do all that a click does.
   <svg
     id="chart"
     class="drawing"
@@ -77,6 +79,9 @@ pub view Chart() {
       />
     }
     for mark in game.marks { <Tile mark={mark}/> }
+    if game.stage.is_under_way() and game.playing.setting is some(setting) {
+      <Countdown setting={setting}/>
+    }
     <rect
       class="aim"
       transform={placement(game.aim)}
@@ -87,6 +92,17 @@ pub view Chart() {
       rx="9"
     />
   </svg>
+}
+
+// A ring fills on the square whose trial is playing.
+view Countdown(setting: Setting) {
+  <circle
+    class="countdown"
+    r="8"
+    transform="{placement(setting)} rotate(-90)"
+    pathLength={trial_ticks}
+    stroke-dasharray="{game.tick} {trial_ticks}"
+  />
 }
 
 view Axes() {

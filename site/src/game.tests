@@ -47,6 +47,7 @@ test "moving the sliders during a trial doesn't change which square it colors" {
   tab = open_game()
   start_nudge(tab, 7, 6)
   tab.type("Timing", "12")
+  expect tab.attribute(css(".countdown"), "transform") == "translate(292 214) rotate(-90)"
   wait(7s)
   expect tab.count(css(".tile")) == 1 and tab.count(tile(7, 6)) == 1
 }

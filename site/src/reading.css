@@ -4,7 +4,7 @@
   gap: 1rem;
   align-items: center;
   height: 100%;
-  min-height: 8.75rem;
+  min-height: 9rem;
   padding: 0.5rem 1rem;
 }
 
