@@ -70,10 +70,10 @@ pub fn advice(shelf: Shelf) -> Text {
 }
 
 table hint(breed: Breed) -> Str {
-  :tin      => "Pick a square. Hard nudges tell you most, and Tin's arrows point roughly toward the spot."
+  :tin      => "Try a hard nudge first. Tin's arrows lean toward its spot, and the chart wraps from side to side."
   :copper   => "Copper hurries when its swing is small, so its arrows bend as they near the spot."
   :brass    => "Brass dawdles when its swing is small, so its colors curl the other way."
   :jade     => "Don't trust Jade's arrows. Look for where the color changes fastest."
-  :garnet   => "Watch Garnet's tape. The flatter the wave just after the nudge, the closer you are."
+  :garnet   => "Watch Garnet's tape. A nudge that nearly flattens the wave is a near miss."
   :midnight => "Midnight winds its colors tightest of all. Surround the place where they all meet."
 }

@@ -1,0 +1,39 @@
+// The hints have to be true of every cricket that they're shown for.
+import ./beat { all_settings }
+import ./cricket { hiding_at, hiding_places }
+import ./movement
+import ./trial { outcome_of }
+
+test "Tin's arrows never lean away from its spot, going the short way round" {
+  tin = hiding_at(:tin, each(0..hiding_places))
+  for setting in all_settings() {
+    :shifted(shift) = outcome_of(tin, setting) else continue
+    match (tin.quiet_spot().timing - setting.timing).floor_mod(20) {
+      0 => expect shift == (if setting.strength < tin.swing { 0 } else { 50 })
+      1..=9 => expect shift >= 0
+      10 => expect shift == 0
+      else => expect shift <= 0
+    }
+  }
+}
+
+test "Copper hurries when its swing is small, and Brass dawdles" {
+  place = each(0..hiding_places)
+  shrink = hiding_at(:copper, place).quiet_spot().moved(harder: -1)
+  expect outcome_of(hiding_at(:copper, place), shrink) is :shifted(-49..=-1)
+  expect outcome_of(hiding_at(:brass, place), shrink) is :shifted(1..=49)
+}
+
+test "a nudge that leaves Garnet under a third of its swing is close to the spot" {
+  garnet = hiding_at(:garnet, each(0..hiding_places))
+  spot = garnet.quiet_spot()
+  for setting in all_settings() {
+    if movement.after_nudge(garnet, setting).size() > 0.33 { continue }
+    expect (setting.timing - spot.timing).floor_mod(20) is 0 | 1 | 19
+    expect (setting.strength - spot.strength).abs() <= 3
+  }
+}
+
+expect against_click(-10, :garnet) == "now chirps 62 ms before each click"
+expect against_click(0, :garnet) == "chirps right on the click again"
+expect against_click(50, :garnet) == "now chirps midway between the clicks"
