@@ -1,5 +1,7 @@
 import test_tabs { BrowserTab, css, wait }
+import ./cricket { Cricket }
 import ./player { middle_of, open_game, text_of, tile, try_nudge }
+import ./trial
 import ./wheel
 
 with test_tabs
@@ -66,4 +68,29 @@ test "the arrow keys wrap round the beat and stop at the hardest nudge" {
   wait(7s)
   expect tab.count(tile(19, 11)) == 1
   expect tab.attribute(css(".aim"), "transform") == "translate(676 54)"
+}
+
+test "every square of a finished chart has the color of its own trial's last chirp" {
+  tab = open_game()
+  tab.click(css("[role=tab]", showing: "Midnight"))
+  try_nudge(tab, 8, 7)
+  midnight = Cricket { breed: :midnight, swing: 7, lever: 18 }
+  for setting in all_settings() {
+    fill = tab.attribute(tile(setting.timing, setting.strength, part: "rect"), "fill")
+    if setting == (Setting { timing: 8, strength: 7 }) {
+      expect fill == "black"
+      continue
+    }
+
+    last = trial.record(midnight, setting).chirps.last() else panic("a trial has chirps")
+    nearest_click = if last > 750 { 800 } else { 700 }
+    expect fill == "{wheel.color(last - nearest_click)}ff"
+  }
+}
+
+test "random use, with the real speaker, breaks nothing" {
+  set_time_limit(120s)
+  tab = open_game()
+  tab.set_frame_rate(4)
+  tab.run_random_steps(60)
 }

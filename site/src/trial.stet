@@ -54,6 +54,11 @@ pub fn record(cricket: Cricket, setting: Setting) -> Recording {
 pub fn outcome_of(cricket: Cricket, setting: Setting) -> Outcome {
   claim (result == :quiet) == (setting == cricket.quiet_spot())
 
+  // Going back from the last chirp by the shift lands on a click, and Shift's range makes that the
+  // nearest one.
+  spec chirps = record(cricket, setting).chirps
+  claim if result is :shifted(shift) { (chirps[chirps.size - 1] - shift) % ticks_per_beat == 0 }
+
   measure(record(cricket, setting).chirps, nudge_tick(setting))
 }
 
