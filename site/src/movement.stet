@@ -18,7 +18,8 @@ pub const slowest_speed = unit / 5
 // The most that the spring changes the energy by in one tick.
 const recovery_percent = 4
 
-pub type Energy = Int where it >= 0
+// No nudge throws the dot as far as this, and the limit keeps the arithmetic from overflowing.
+pub type Energy = Int where 0 <= it <= 50 * settled_energy
 pub type Phase = Int where 0 <= it < full_turn
 
 // `energy` is the square of the dot's distance from the middle, and `phase` is how far round it is.
@@ -70,7 +71,8 @@ pub fn after_nudge(cricket: Cricket, setting: Setting) -> Movement {
   angle = (cricket.lever - setting.timing).floor_mod(timings)
   outward = unit + push * cosine(angle) / unit
   forward = push * sine(angle) / unit
-  turn = (F64(forward).atan2(F64(outward)) / tau * F64(full_turn)).round().to_int_clamped()
+  radians = F64(forward).atan2(F64(outward))
+  turn = (radians / tau * F64(full_turn)).round().to_int_clamped(-full_turn / 2, full_turn / 2)
   Movement {
     energy: outward * outward + forward * forward,
     phase: (setting.percent() * unit + turn).floor_mod(full_turn),

@@ -54,6 +54,8 @@ pub fn record(cricket: Cricket, setting: Setting) -> Recording {
 pub fn outcome_of(cricket: Cricket, setting: Setting) -> Outcome {
   claim (result == :quiet) == (setting == cricket.quiet_spot())
 
+  claim never panics
+
   // Going back from the last chirp by the shift lands on a click, and Shift's range makes that the
   // nearest one.
   spec chirps = record(cricket, setting).chirps
