@@ -48,7 +48,9 @@ test "the page is silent until it's asked, and a nudge doesn't unmute it" {
   wait(1s)
   played = Speaker.play.calls.size
   expect played > 0
+  canceled = Speaker.cancel.calls.size
   tab.click("Mute")
+  expect Speaker.cancel.calls.size == canceled + 1
   start_nudge(tab, 7, 6)
   wait(2s)
   expect Speaker.play.calls.size == played

@@ -31,6 +31,7 @@ test "the tape and the dial show the shift that the chart does" {
   expect tab.attribute(css("#tape .nudge"), "transform") == "translate(157.75 0)"
   expect tab.attribute(css(".chirp:last-of-type"), "cx") == "489.4"
   expect tab.attribute(css(".chirp:last-of-type"), "fill") == color
+  expect tab.attribute(css(".gap:last-of-type"), "d") == "M496 18H489.4"
   expect (tab.attribute(css(".trace"), "points") else "").contains(" 489.4,45.0 ")
 }
 
@@ -79,4 +80,13 @@ test "a hushed cricket falls asleep, and a later nudge wakes it without counting
   try_nudge(tab, 7, 6)
   expect tab.name_of(css("#scene")) == "The tin cricket, chirping on a windowsill"
   expect text_of(tab, "#count") == "1 nudge"
+}
+
+test "the cricket is seen to chirp at its shifted time" {
+  tab = open_game()
+  try_nudge(tab, 12, 7)
+  wait(300ms)
+  expect tab.count(css(".rings")) == 0
+  wait(200ms)
+  expect tab.count(css(".rings")) == 1
 }
