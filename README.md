@@ -31,8 +31,8 @@ Timing has 20 whole steps and strength has 12, and their types allow nothing els
 
 **Proved,** for every cricket and every setting:
 
-- Exactly one setting silences the cricket. It never chirps again in that trial, and it does after
-  every other nudge.
+- Exactly one setting silences the cricket. After that nudge its trial has no more chirps, and
+  after any other it chirps again.
 - Every trial is in the same settled rhythm until its nudge.
 - Each shift that's given to the chart is the distance from the nearest click to the last simulated
   chirp of that square's trial.
