@@ -33,6 +33,9 @@ pub data Cricket is Json { breed: Breed, swing: Swing, lever: Timing }
 
 // The nudge that exactly cancels the swing. The simulation never looks at this.
 pub fn Cricket.quiet_spot(self) -> Setting {
+  // Setting's ranges are guards, so this says that the spot is always on the chart.
+  claim never panics
+
   Setting { timing: (@lever + timings / 2) % timings, strength: @swing }
 }
 

@@ -49,6 +49,9 @@ pub fn Movement.advance(edit self, twist: Twist) -> Bool {
   claim @is_stalled() == (old self).is_stalled()
   claim if @is_stalled() { not result } else { result or @phase >= old @phase + slowest_speed }
 
+  // It chirps just when the dot passes the top, where the phase starts again from 0.
+  claim result == (@phase < old @phase)
+
   if @is_stalled() {
     @energy /= 2
     return false
@@ -60,6 +63,21 @@ pub fn Movement.advance(edit self, twist: Twist) -> Bool {
   reached = @phase + unit + slack * twist / 100
   @phase = reached % full_turn
   reached >= full_turn
+}
+
+// The movement one tick later, for claims to use.
+pub fn Movement.advanced(self, twist: Twist) -> Movement {
+  var next = copy self
+  _ = next.advance(twist)
+  next
+}
+
+// The settled rhythm is what the clockwork does by itself, and it passes the top only on a click.
+pub proof fn stays_settled(tick: Size, twist: Twist) {
+  require tick > 0
+
+  claim settled_at(tick - 1).advanced(twist) == settled_at(tick)
+  claim (settled_at(tick).phase < settled_at(tick - 1).phase) == (tick % ticks_per_beat == 0)
 }
 
 // Where a nudge leaves the settled movement. The lever always pushes the same way, so the timing
