@@ -43,10 +43,16 @@ pub fn hiding_at(breed: Breed, place: Place) -> Cricket {
   Cricket { breed, swing: least_swing + place / timings, lever: place % timings }
 }
 
+fn Cricket.place(self) -> Place {
+  // So a loop over the breeds and the places meets every cricket.
+  claim hiding_at(@breed, result) == self
+
+  (@swing - least_swing) * timings + @lever
+}
+
 // The same toy, with its spot somewhere else.
 pub fn Cricket.shuffled(self, shuffle: Shuffle) -> Cricket {
   claim result.breed == @breed and result.quiet_spot() != @quiet_spot()
 
-  place = (@swing - least_swing) * timings + @lever
-  hiding_at(@breed, (place + shuffle) % hiding_places)
+  hiding_at(@breed, (@place() + shuffle) % hiding_places)
 }

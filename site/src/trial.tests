@@ -1,6 +1,6 @@
 import math { tau }
 import ./beat { all_settings, strengths, timings }
-import ./cricket { Breed }
+import ./cricket { Breed, hiding_at, hiding_places }
 import ./outcome { shift_of }
 
 fn shift_after(cricket: Cricket, setting: Setting) -> Int {
@@ -31,26 +31,36 @@ test "shifts that were worked out by hand" {
   expect outcome_of(cricket, Setting { timing: 17, strength: 6 }) == :shifted(-12)
 }
 
+// The next two tests each run all 230,400 trials that the game has.
 test "every measured shift is within 3% of a beat of the solution on paper" {
-  cricket = Cricket { breed: each(Breed.all), swing: each(3..=10), lever: 7 }
-  for setting in all_settings() {
-    if setting == cricket.quiet_spot() { continue }
-    error = F64(shift_after(cricket, setting)) - shift_on_paper(cricket, setting)
-    expect ((error + 50.0).floor_mod(100.0) - 50.0).abs() <= 3.0
+  set_time_limit(120s)
+  breed = each(Breed.all)
+  for place in 0..hiding_places {
+    cricket = hiding_at(breed, place)
+    for setting in all_settings() {
+      if setting == cricket.quiet_spot() { continue }
+      error = F64(shift_after(cricket, setting)) - shift_on_paper(cricket, setting)
+      expect ((error + 50.0).floor_mod(100.0) - 50.0).abs() <= 3.0
+    }
   }
 }
 
-// The latest timing leaves the least time to recover, and the levers give it every angle.
 test "the last beat has settled, so repeating it is the same as running on" {
-  (breed, swing) = (each(Breed.all), each(3..=10))
-  for lever in 0..timings {
-    for strength in 1..=strengths {
-      recording = record(Cricket { breed, swing, lever }, Setting { timing: 19, strength })
+  set_time_limit(120s)
+  breed = each(Breed.all)
+  for place in 0..hiding_places {
+    cricket = hiding_at(breed, place)
+    for setting in all_settings() {
+      recording = record(cricket, setting)
       var current = recording.movement_at(699)
       for tick in 700..1000 {
         has_chirped = current.advance(breed.twist)
         expect has_chirped == recording.chirps_at(tick) and current == recording.movement_at(tick)
       }
+
+      // So the chirp that's measured is the one that repeats.
+      in_last_beat = recording.chirps.count(chirp => chirp >= 700)
+      expect in_last_beat == if setting == cricket.quiet_spot() { 0 } else { 1 }
     }
   }
 }
