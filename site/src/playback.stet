@@ -2,35 +2,63 @@
 import ./beat { Setting, ticks_per_beat }
 import ./cricket { Cricket }
 import ./outcome { Outcome, measure }
-import ./trial { Recording, trial_ticks }
+import ./trial { Recording, outcome_of, trial_ticks }
 
 pub type Playback {
   pub readonly cricket: Cricket,
   pub readonly setting: Setting?,
   pub readonly recording: Recording,
 }
+  // What's drawn and heard is the very trial that the chart measures for this square.
+  claim if @setting is some(setting) {
+    @recording == trial.record(@cricket, setting)
+  } else {
+    @recording == trial.undisturbed()
+  }
 
 pub type Stage = idle | waiting | recovering | over(Outcome)
 
 pub fn Stage.is_under_way(self) -> Bool { self is :waiting | :recovering }
 
 pub fn left_alone(cricket: Cricket) -> Playback {
+  claim result.cricket == cricket and result.setting is none
+
   Playback { cricket, setting: none, recording: trial.undisturbed() }
 }
 
 pub fn nudged(cricket: Cricket, setting: Setting) -> Playback {
+  claim result.cricket == cricket and result.setting == setting
+
   Playback { cricket, setting, recording: trial.record(cricket, setting) }
 }
 
-pub fn Playback.tick_ms(self) -> F64 { F64(@cricket.breed.beat_ms) / F64(ticks_per_beat) }
+pub fn Playback.tick_ms(self) -> F64 {
+  // A tick is one percent of this breed's own beat.
+  claim (100.0 * result - F64(@cricket.breed.beat_ms)).abs() <= 1e-9
+
+  F64(@cricket.breed.beat_ms) / F64(ticks_per_beat)
+}
 
 pub fn Playback.nudge_tick(self) -> Size? { trial.nudge_tick(try @setting) }
 
 pub fn Playback.stage_at(self, tick: Size) -> Stage {
+  claim (result == :idle) == (@setting is none)
+
+  // The verdict comes when the trial ends, and it's the outcome that the chart gets.
+  claim if @setting is some(setting) {
+    (result == :waiting) == (tick < trial.nudge_tick(setting))
+      and (result == :over(outcome_of(@cricket, setting))) == (tick >= trial_ticks)
+      and result.is_under_way() == (tick < trial_ticks)
+  }
+
   nudged_at = @nudge_tick() else return :idle
   if tick < nudged_at { return :waiting }
   if tick < trial_ticks { :recovering } else { :over(measure(@recording.chirps, nudged_at)) }
 }
 
 // The metronome runs to the end of the trial, in case the cricket recovers, and then stops too.
-pub fn Playback.is_hushed_at(self, tick: Size) -> Bool { @stage_at(tick) == :over(:quiet) }
+pub fn Playback.is_hushed_at(self, tick: Size) -> Bool {
+  claim result == (tick >= trial_ticks and @setting == @cricket.quiet_spot())
+
+  @stage_at(tick) == :over(:quiet)
+}

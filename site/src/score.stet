@@ -12,6 +12,20 @@ pub data Tone { hz: F64, end_hz: F64, length: F64, volume: F64, delay: F64 = 0.0
 const pulse_gap = 0.032
 
 pub fn sounds_at(playback: Playback, tick: Size) -> List<Sound> {
+  // Each chirp of the recording sounds once, on its own tick and in its own breed's voice.
+  claim result.count(sound => sound is :chirp(_, _))
+    == if playback.recording.chirps_at(tick) { 1 } else { 0 }
+  claim every sound in result {
+    if sound is :chirp(breed, _) { breed == playback.cricket.breed }
+  }
+
+  // The click keeps the beat that shifts are measured against, and the knock is the nudge.
+  claim result.has(:click) == (tick % ticks_per_beat == 0 and not playback.is_hushed_at(tick))
+  claim every strength: Strength {
+    result.has(:knock(strength))
+      == (playback.nudge_tick() == tick and playback.setting?.strength == strength)
+  }
+
   var sounds = List<Sound>()
   if tick % ticks_per_beat == 0 and not playback.is_hushed_at(tick) { sounds.push(:click) }
   if playback.recording.chirps_at(tick) {
@@ -25,6 +39,16 @@ pub fn sounds_at(playback: Playback, tick: Size) -> List<Sound> {
   }
 
   sounds
+}
+
+// However long the player listens, the cricket never chirps after the nudge at its spot, and once
+// that trial is over there's no sound at all.
+pub proof fn the_spot_brings_quiet(playback: Playback, tick: Size) {
+  spec spot = playback.cricket.quiet_spot()
+
+  require playback.setting == spot and tick > trial.nudge_tick(spot)
+
+  claim every sound in sounds_at(playback, tick) { sound == :click and tick < trial.trial_ticks }
 }
 
 // Each sound comes from its own side of the picture, which makes their order easier to hear.
