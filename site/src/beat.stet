@@ -17,6 +17,9 @@ pub data Setting is Json { timing: Timing, strength: Strength }
 pub fn Setting.percent(self) -> Int { @timing * ticks_per_timing }
 
 pub fn all_settings() -> List<Setting> {
+  claim result.size == timings * strengths
+  claim every setting: Setting { result.has(setting) }
+
   var settings = List<Setting>()
   for timing in 0..timings {
     for strength in 1..=strengths { settings.push(Setting { timing, strength }) }

@@ -19,20 +19,37 @@ pub type Hunt {
       @tried[earlier] != @tried[later] and @tried[earlier] != @cricket.quiet_spot()
     }
   }
+  // A best is never lost or made worse, and nothing that follows a peek improves it.
+  claim every method {
+    if (old self).best() is some(earlier) { @best() is some(now) and now <= earlier }
+  }
+  claim every method {
+    if old @has_peeked { @best() == (old self).best() }
+  }
 
 pub Hunt is Json
 
 // A colored square of the chart.
 pub data Mark { key setting: Setting, outcome: Outcome }
 
-pub fn Hunt.new(cricket: Cricket) -> Hunt { Hunt { cricket, tried: [] } }
+pub fn Hunt.new(cricket: Cricket) -> Hunt {
+  claim result.cricket == cricket and result.is_fresh() and result.best() is none
 
-pub fn Hunt.is_won(self) -> Bool { @tried.has(@cricket.quiet_spot()) }
+  Hunt { cricket, tried: [] }
+}
+
+pub spec fn Hunt.is_fresh(self) -> Bool { @tried.is_empty() and not @has_peeked }
+
+pub fn Hunt.is_won(self) -> Bool {
+  claim result == any setting in @tried { outcome_of(@cricket, setting) == :quiet }
+
+  @tried.has(@cricket.quiet_spot())
+}
 
 pub fn Hunt.note(edit self, setting: Setting) {
   spec counts = not (old self).is_won() and not old @tried.has(setting)
   claim if counts { @tried == old @tried + [setting] } else { @tried == old @tried }
-  claim @cricket == old @cricket
+  claim identical(self, Hunt { ..old self, tried: @tried })
 
   if @is_won() or @tried.has(setting) { return }
   @tried.push(setting)
@@ -41,17 +58,32 @@ pub fn Hunt.note(edit self, setting: Setting) {
 pub fn Hunt.peek(edit self) {
   claim @best() == (old self).best()
 
+  // A peek after the win is free.
+  claim @has_peeked == (old @has_peeked or not @is_won())
+  claim identical(self, Hunt { ..old self, has_peeked: @has_peeked })
+
   if not @is_won() { @has_peeked = true }
 }
 
 // The fewest nudges that this breed has been hushed in, without a peek.
 pub fn Hunt.best(self) -> Size? {
+  spec this_hunt = if @is_won() and not @has_peeked { [@tried.size] } else { [] }
+  spec scores = this_hunt + if @earlier_best is some(earlier) { [earlier] } else { [] }
+  claim (result is none) == scores.is_empty()
+  claim if result is some(best) {
+    scores.has(best) and every score in scores { best <= score }
+  }
+
   if not @is_won() or @has_peeked { return @earlier_best }
   min(@tried.size, @earlier_best else @tried.size)
 }
 
 pub fn Hunt.wind_up(edit self, shuffle: Shuffle) {
   claim @best() == (old self).best() and @cricket.breed == old @cricket.breed
+
+  claim if (old self).is_won() {
+    @is_fresh() and @cricket.quiet_spot() != old @cricket.quiet_spot()
+  }
 
   // A search that's under way is never thrown away.
   claim if not (old self).is_won() { identical(self, old self) }
@@ -64,6 +96,11 @@ pub fn Hunt.wind_up(edit self, shuffle: Shuffle) {
 pub fn Hunt.marks(self) -> List<Mark> {
   claim every mark in result { mark.outcome == outcome_of(@cricket, mark.setting) }
   claim if not @is_won() { result.map(mark => mark.setting) == @tried }
+  claim if @is_won() {
+    result.size == 240 and every setting: Setting {
+      any mark in result { mark.setting == setting }
+    }
+  }
 
   shown = if @is_won() { all_settings() } else { @tried }
   shown.map(setting => Mark { setting, outcome: outcome_of(@cricket, setting) })

@@ -30,3 +30,22 @@ test "the best is the shortest hunt so far" {
     hunt.wind_up(37)
   }
 }
+
+test "a hunt that's under way can't be wound up" {
+  var hunt = Hunt(tin)
+  hunt.note(miss)
+  hunt.wind_up(37)
+  expect hunt.cricket == tin and hunt.tried == [miss]
+}
+
+test "a peek costs only its own hunt's best" {
+  var hunt = Hunt(tin)
+  rounds: List<(Bool, Int, Int?)> = [(true, 0, none), (false, 2, some(3)), (true, 0, some(3))]
+  for (peeks, misses, best) in rounds {
+    if peeks { hunt.peek() }
+    for timing in 0..misses { hunt.note(Setting { timing, strength: 1 }) }
+    hunt.note(hunt.cricket.quiet_spot())
+    expect hunt.best() == best
+    hunt.wind_up(37)
+  }
+}
