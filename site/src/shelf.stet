@@ -11,7 +11,15 @@ pub type Shelf { chosen: Breed, pub readonly hunts: List<Hunt> }
 
 pub Shelf is Json
 
+// No other hunt differs from what it was, and the same cricket is on the windowsill.
+spec fn changes_only(breed: Breed, was: Shelf, now: Shelf) -> Bool {
+  now.chosen == was.chosen
+    and every other: Breed { other == breed or now.hunt_for(other) == was.hunt_for(other) }
+}
+
 pub fn Shelf.new(seed: Int) -> Shelf {
+  claim every search in result.hunts { search.is_fresh() and search.best() is none }
+
   var rng = random.new(seed)
   var hunts = List<Hunt>()
   for breed in Breed.all {
@@ -21,25 +29,64 @@ pub fn Shelf.new(seed: Int) -> Shelf {
   Shelf { chosen: :tin, hunts }
 }
 
-pub fn Shelf.hunt_for(self, breed: Breed) -> Hunt { @hunts[Int(breed)] }
+pub fn Shelf.hunt_for(self, breed: Breed) -> Hunt {
+  claim result.cricket.breed == breed and @hunts.has(result)
+
+  @hunts[Int(breed)]
+}
 
 pub fn Shelf.current(self) -> Hunt { @hunt_for(@chosen) }
 
-pub fn Shelf.choose(edit self, breed: Breed) { @chosen = breed }
+pub fn Shelf.choose(edit self, breed: Breed) {
+  claim @current() == @hunt_for(breed) and @hunts == old @hunts
+
+  @chosen = breed
+}
 
 pub fn Shelf.still_chirping(self) -> Breed? {
+  claim (result is none) == every search in @hunts { search.is_won() }
+  claim if result is some(breed) { not @hunt_for(breed).is_won() }
+
   @hunts.first_where(it => not it.is_won())?.cricket.breed
 }
 
 // Another tab may have wound the cricket up during the trial, and then the trial says nothing
 // about it.
 pub fn Shelf.note(edit self, nudged: Cricket, setting: Setting) {
+  spec was = (old self).hunt_for(nudged.breed)
+  claim @hunt_for(nudged.breed) == if was.cricket == nudged { noted(was, setting) } else { was }
+  claim changes_only(nudged.breed, old self, self)
+
   edit search = @hunts[Int(nudged.breed)]
   if search.cricket == nudged { search.note(setting) }
 }
 
 pub fn Shelf.wind_up(edit self, breed: Breed, shuffle: Shuffle) {
+  claim @hunt_for(breed) == wound_up((old self).hunt_for(breed), shuffle)
+  claim changes_only(breed, old self, self)
+
   @hunts[Int(breed)].wind_up(shuffle)
 }
 
-pub fn Shelf.peek(edit self, breed: Breed) { @hunts[Int(breed)].peek() }
+pub fn Shelf.peek(edit self, breed: Breed) {
+  claim @hunt_for(breed) == peeked((old self).hunt_for(breed))
+  claim changes_only(breed, old self, self)
+
+  @hunts[Int(breed)].peek()
+}
+
+// A claim can't call a method that edits, so these give it each of a hunt's changes as a value.
+fn noted(take search: Hunt, setting: Setting) -> Hunt {
+  search.note(setting)
+  search
+}
+
+fn wound_up(take search: Hunt, shuffle: Shuffle) -> Hunt {
+  search.wind_up(shuffle)
+  search
+}
+
+fn peeked(take search: Hunt) -> Hunt {
+  search.peek()
+  search
+}
