@@ -1,9 +1,7 @@
-import test_tabs { BrowserTab, css, open_blank_tab, open_tab, wait }
-import ./player { Earplugs, open_game, start_nudge, text_of, tile, try_nudge }
+import test_tabs { css, open_blank_tab, open_tab, wait }
+import ./player { Earplugs, choose, open_game, start_nudge, text_of, tile, try_nudge }
 
 with test_tabs, Speaker = Earplugs {}
-
-fn choose(tab: BrowserTab, breed: Str) { tab.click(css("[role=tab]", showing: breed)) }
 
 test "each cricket keeps its own chart, through a switch in mid-trial and a reload" {
   tab = open_game()

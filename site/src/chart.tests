@@ -1,6 +1,6 @@
 import test_tabs { BrowserTab, css, wait }
 import ./cricket { Cricket }
-import ./player { middle_of, open_game, text_of, tile, try_nudge }
+import ./player { choose, middle_of, open_game, text_of, tile, try_nudge }
 import ./trial
 import ./wheel
 
@@ -72,7 +72,7 @@ test "the arrow keys wrap round the beat and stop at the hardest nudge" {
 
 test "every square of a finished chart has the color of its own trial's last chirp" {
   tab = open_game()
-  tab.click(css("[role=tab]", showing: "Midnight"))
+  choose(tab, "Midnight")
   try_nudge(tab, 8, 7)
   midnight = Cricket { breed: :midnight, swing: 7, lever: 18 }
   for setting in all_settings() {

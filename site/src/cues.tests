@@ -1,25 +1,50 @@
 import test_tabs { wait }
-import ./player { Earplugs, open_game, start_nudge, text_of }
+import ./cricket { Breed }
+import ./score { Sound }
+import ./player { Earplugs, choose, open_game, start_nudge, text_of }
 
 with test_tabs, Speaker = Earplugs {}
 
+// Each nudge is straight across the swing. On paper it moves the chirp by 12.5 ticks one way or the
+// other, plus 0.173 of the twist, and the chirp comes on the next whole tick.
+table Example | timing: Int | strength: Int | beat_ms: Int | shift: Int | words: Str {
+  tin         | 7           | 6             | 800          | 13         | "104 ms after"
+  copper      | 15          | 3             | 740          | 16         | "118 ms after"
+  brass       | 14          | 10            | 680          | 7          | "48 ms after"
+  jade        | 5           | 9             | 780          | 22         | "172 ms after"
+  garnet      | 10          | 4             | 620          | -23        | "143 ms before"
+  midnight    | 3           | 7             | 700          | 27         | "189 ms after"
+}
+
+fn times_of(is_wanted: fn(Sound) -> Bool) -> List<F64> {
+  Speaker.play.calls.filter(call => is_wanted(call.args.sound)).map(call => call.args.at_ms)
+}
+
 test "the chirps that are played trail the clicks by the shift that's shown" {
+  breed = each(Breed.all)
+  example = Example.all[Int(breed)]
   tab = open_game()
   tab.set_frame_rate(each(60, 5))
-  start_nudge(tab, 7, 6)
-  wait(8400ms)
-  heard = Speaker.play.calls.map(call => (call.args.sound, call.args.at_ms))
-  clicks = heard.filter(it => it.0 is :click).map(it => it.1)
-  chirps = heard.filter(it => it.0 is :chirp(_, _)).map(it => it.1)
-  knocks = heard.filter(it => it.0 is :knock(6)).map(it => it.1)
+  choose(tab, breed.title)
+  start_nudge(tab, example.timing, example.strength)
+  wait(Duration.from_ms(example.beat_ms * 103 / 10))
+  clicks = times_of(sound => sound is :click)
+  chirps = times_of(sound => sound is :chirp(_, _))
+  knocks = times_of(sound => sound == :knock(example.strength))
   expect clicks.size == 11 and chirps.size == 11 and knocks.size == 1
-  expect (knocks[0] - clicks[0]).is_near(1080.0, 0.01)
+  percent = F64(example.beat_ms) / 100.0
+  expect (knocks[0] - clicks[0]).is_near(F64(100 + 5 * example.timing) * percent, 0.01)
   for i, click in clicks {
-    expect (click - clicks[0]).is_near(800.0 * F64(i), 0.01)
-    expect (chirps[i] - click).is_near(if i < 2 { 0.0 } else { 104.0 }, 0.01)
+    expect (click - clicks[0]).is_near(F64(example.beat_ms * i), 0.01)
+
+    // A twisted cricket takes a few beats to reach its shift.
+    if 2 <= i < 7 and breed != :tin { continue }
+    expect (chirps[i] - click).is_near(if i < 2 { 0.0 } else { F64(example.shift) * percent }, 0.01)
   }
 
-  expect text_of(tab, "#verdict") == "13% behind"
+  side = if example.shift < 0 { "ahead" } else { "behind" }
+  expect text_of(tab, "#verdict") == "{example.shift.abs()}% {side}"
+  expect text_of(tab, "#detail") == "It recovered, and now chirps {example.words} each click."
 }
 
 test "finding the spot brings real quiet" {

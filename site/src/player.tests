@@ -33,6 +33,8 @@ pub fn open_game() -> BrowserTab {
   tab
 }
 
+pub fn choose(tab: BrowserTab, breed: Str) { tab.click(css("[role=tab]", showing: breed)) }
+
 pub fn start_nudge(tab: BrowserTab, timing: Int, strength: Int) {
   tab.type("Timing", "{timing}")
   tab.type("Strength", "{strength}")
