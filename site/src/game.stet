@@ -38,6 +38,8 @@ task keep_time {
 task bring_out_cricket {
   restart on @current.cricket, @current.is_won()
 
+  // A trial that another tab has cut short counts too.
+  skip_to_result()
   @is_peeking = false
   chosen = @current.cricket
   if @current.is_won() {

@@ -1,0 +1,171 @@
+// Plays the page in two tabs, beside a plain model of the rules that README.md gives.
+import json
+import random
+import test_tabs { BrowserTab, css, open_tab, wait }
+import ./beat { Setting }
+import ./cricket { Breed }
+import ./player { Earplugs, choose, open_game, start_nudge, text_of, tile }
+import ./shelf { Shelf }
+import ./speaker { Speaker }
+
+with test_tabs, Speaker = Earplugs {}
+
+type Side = left | right
+
+// With so few squares to aim at, the same one often comes twice.
+type Aim = softest | hardest | spot
+type Step = pick(Breed) | nudge(Aim) | finish | toggle_peek | wind_up | reload
+
+data Search {
+  spot: Setting,
+  tried: List<Setting> = [],
+  is_won: Bool = false,
+  has_peeked: Bool = false,
+  best: Int? = none,
+}
+
+// `trials` has the square that each tab is trying.
+data Model { chosen: Breed = :tin, searches: List<Search>, trials: List<Setting?> = [none, none] }
+
+fn Model.end_trial(edit self, side: Side) {
+  setting = @trials[Int(side)].take() else return
+  edit search = @searches[Int(@chosen)]
+  if search.is_won or search.tried.has(setting) { return }
+  search.tried.push(setting)
+  if setting != search.spot { return }
+  search.is_won = true
+  if not search.has_peeked { search.best = min(search.best else 240, search.tried.size) }
+  @trials = [none, none]
+}
+
+// The page hides a spot at random, so this is the one thing that the model has to be told.
+fn saved_spot(tab: BrowserTab, breed: Breed) -> Setting {
+  saved = json.decode<Shelf>(tab.stored(:local, "shelf") else "")
+  saved.hunts[Int(breed)].cricket.quiet_spot()
+}
+
+fn Model.take_step(edit self, tab: BrowserTab, side: Side, step: Step) {
+  at = Int(@chosen)
+  was = copy @searches[at]
+  match step {
+    :pick(breed) => {
+      choose(tab, breed.title)
+      if breed == @chosen { return }
+      @end_trial(side)
+      for other in Side.all { @end_trial(other) }
+      @chosen = breed
+    }
+    :nudge(aim) => {
+      setting = match aim {
+        :softest => Setting { timing: 0, strength: 1 }
+        :hardest => Setting { timing: 19, strength: 12 }
+        :spot => was.spot
+      }
+
+      start_nudge(tab, setting.timing, setting.strength)
+      @end_trial(side)
+      if @searches[at].is_won == was.is_won { @trials[Int(side)] = setting }
+    }
+    :finish => {
+      expect tab.is_visible("Skip to the result") == (@trials[Int(side)] is not none)
+      if @trials[Int(side)] is not none { tab.click("Skip to the result") }
+      @end_trial(side)
+    }
+    :toggle_peek => if tab.is_visible("Close it up") {
+      tab.click("Close it up")
+    } else {
+      tab.click("Peek inside")
+      if not was.is_won { @searches[at].has_peeked = true }
+    }
+    :wind_up => if was.is_won {
+      tab.click("Wind it up")
+      @searches[at] = Search { spot: saved_spot(tab, @chosen), best: was.best }
+      @trials = [none, none]
+      expect @searches[at].spot != was.spot
+    }
+    :reload => {
+      tab.reload()
+      @trials[Int(side)] = none
+    }
+  }
+}
+
+fn nudges(count: Int) -> Text {
+  if count == 1 { "1 nudge" } else { "{count} nudges" }
+}
+
+fn Model.compare(self, tab: BrowserTab) {
+  expect tab.texts(css("[role=tab]")) == Breed.all.map(breed => {
+    search = @searches[Int(breed)]
+    state = if search.is_won { "Hushed" } else { "Chirping" }
+    "{breed.title} {search.best.map(best => "Best: {nudges(best)}") else state}"
+  })
+
+  search = @searches[Int(@chosen)]
+  peek = if search.has_peeked { " and a peek" } else { "" }
+  expect text_of(tab, "[aria-selected=true]").starts_with(@chosen.title)
+  expect text_of(tab, "#count") == "{nudges(search.tried.size)}{peek}"
+  expect tab.is_visible("Wind it up") == search.is_won
+  expect tab.count(css(".tile")) == if search.is_won { 240 } else { search.tried.size }
+  expect tab.count(css(".tile.tried")) == search.tried.size
+  expect search.tried.all(setting => tab.count(tile(setting.timing, setting.strength)) == 1)
+
+  // Nobody sees inside during a hunt that could still set a best.
+  expect search.is_won or search.has_peeked or not tab.is_visible(css("#works"))
+}
+
+fn play(steps: [(Side, Step)]) {
+  tabs = [open_game(), open_tab("/")]
+  for tab in tabs { tab.set_frame_rate(1) }
+  searches = Breed.all.map(breed => Search { spot: saved_spot(tabs[0], breed) })
+  var model = Model { searches }
+  for (side, step) in steps {
+    model.take_step(tabs[Int(side)], side, step)
+    wait(20ms)
+    for tab in tabs { model.compare(tab) }
+  }
+}
+
+// Opening two tabs is slow, so this plays a few long sessions, and not hundreds of short ones.
+test "the page agrees with a plain model of its rules" {
+  set_time_limit(120s)
+  first = each(Breed.all)
+  var rng = random.new(Int(first))
+  var steps: List<(Side, Step)> = [(:left, :pick(first))]
+  for _ in 0..60 {
+    step: Step = match rng.below(12) {
+      0 => :pick(Breed.all[rng.below(6)])
+      1..=5 => :nudge(Aim.all[rng.below(3)])
+      6 | 7 => :finish
+      8 => :toggle_peek
+      9 | 10 => :wind_up
+      else => :reload
+    }
+
+    steps.push((Side.all[rng.below(2)], step))
+  }
+
+  play(steps)
+}
+
+test "every cricket can be peeked at, hushed, wound up and hushed again for a best" {
+  set_time_limit(120s)
+  steps: List<Step> = [
+    :pick(each(Breed.all)),
+    :toggle_peek,
+    :nudge(:spot),
+    :finish,
+    :wind_up,
+    :nudge(:hardest),
+    :nudge(:spot),
+    :finish,
+    :reload,
+  ]
+
+  play(steps.map(step => (Side.left, step)))
+}
+
+test "a trial still counts if it's another tab that picks another cricket" {
+  aim = each(Aim.softest, Aim.spot)
+  play([(:left, :nudge(aim)), (:right, :pick(:jade)), (:left, :pick(:tin))])
+}
