@@ -78,7 +78,8 @@ fn ring(context: AudioContext, tone: Tone, start: F64) -> GainNode {
   envelope.gain.linear_ramp_to_value_at_time(tone.volume, start + 0.003)
   envelope.gain.exponential_ramp_to_value_at_time(0.001, end)
 
-  wave = OscillatorNode(context)
+  // Without a frequency here, Chromium begins the tone with a blip at 440 Hz.
+  wave = OscillatorNode(context, frequency: tone.hz)
   wave.frequency.set_value_at_time(tone.hz, start)
   wave.frequency.exponential_ramp_to_value_at_time(tone.end_hz, end)
   wave.connect(envelope)

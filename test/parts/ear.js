@@ -1,0 +1,128 @@
+// Runs in the page, ahead of its script. The page's Web Audio renders into a buffer in place of a
+// loudspeaker, and its clocks move only in `ear.wait`, so a busy machine can't change a result.
+{
+  const samplesPerMs = 48;
+  const length = 14_000 * samplesPerMs;
+
+  // As on a real device, the audio clock moves a block at a time, and starts long after the page's.
+  const block = 1024;
+  let now = 5000;
+  let audioStart = null;
+  let audio = null;
+  let rendering = null;
+  let rendered = 0;
+  let frameCallbacks = [];
+  let frames = 0;
+
+  performance.now = () => now;
+  window.requestAnimationFrame = (callback) => frameCallbacks.push(callback);
+  window.AudioContext = class extends OfflineAudioContext {
+    constructor() {
+      super(2, length, samplesPerMs * 1000);
+      audio = this;
+    }
+    get state() {
+      return now >= (audioStart ?? Infinity) ? "running" : "suspended";
+    }
+    async resume() {
+      audioStart ??= now + ear.wakingMs;
+    }
+  };
+
+  const settle = () => scheduler.postTask(() => {}, { priority: "background" });
+
+  function renderOn() {
+    if (rendering) OfflineAudioContext.prototype.resume.call(audio);
+    else rendering = audio.startRendering();
+  }
+
+  async function renderToNow() {
+    const due = Math.floor(((now - (audioStart ?? now)) * samplesPerMs) / block) * block;
+    if (due <= rendered) return;
+    rendered = due;
+    const paused = audio.suspend((due - 0.5) / audio.sampleRate);
+    renderOn();
+    await paused;
+  }
+
+  // Each stretch of sound that has 20 ms of silence round it, with its times on the page's clock.
+  function bursts(samples) {
+    const found = [];
+    samples.forEach((sample, i) => {
+      if (Math.abs(sample) < 1e-4) return;
+      const ms = audioStart + i / samplesPerMs;
+      if (ms - (found.at(-1)?.end ?? -Infinity) > 20) {
+        found.push({ start: ms, peak: 0, hz: pitch(samples.subarray(i, i + 20 * samplesPerMs)) });
+      }
+      const burst = found.at(-1);
+      burst.end = ms;
+      burst.peak = Math.max(burst.peak, Math.abs(sample));
+    });
+    return found;
+  }
+
+  function pitch(samples) {
+    const rises = samples.filter((sample, i) => samples[i - 1] < 0 && sample >= 0).length;
+    return (rises * samplesPerMs * 1000) / samples.length;
+  }
+
+  // How much of a sound goes to each ear. These are the two positions in `score.pan`.
+  const gains = (pan) => [Math.cos, Math.sin].map((wave) => wave(((pan + 1) * Math.PI) / 4));
+  const [metronome, cricket] = [gains(0.5), gains(-0.35)];
+
+  // Mixes the ears so that whatever comes from the `other` side cancels out.
+  function isolate(buffer, wanted, other) {
+    const [left, right] = [buffer.getChannelData(0), buffer.getChannelData(1)];
+    const scale = wanted[0] * other[1] - wanted[1] * other[0];
+    return left.map((sample, i) => (sample * other[1] - right[i] * other[0]) / scale);
+  }
+
+  window.ear = {
+    frameMs: [16],
+    wakingMs: 0,
+
+    async wait(ms) {
+      for (const end = now + ms; now < end; ) {
+        now = Math.min(now + ear.frameMs[frames++ % ear.frameMs.length], end);
+        await renderToNow();
+        for (const callback of frameCallbacks.splice(0)) callback(now);
+        await settle();
+      }
+    },
+
+    async press(label) {
+      const buttons = [...document.querySelectorAll("button")];
+      buttons.find((button) => button.textContent.trim() === label).click();
+      await settle();
+      return now;
+    },
+
+    async nudge(timing, strength) {
+      while (!document.querySelector("#chart")) await settle();
+      await ear.wait(100);
+      for (const [label, value] of Object.entries({ Timing: timing, Strength: strength })) {
+        const slider = document.querySelector(`input[aria-label=${label}]`);
+        slider.value = value;
+        slider.dispatchEvent(new Event("input", { bubbles: true }));
+        await settle();
+      }
+      frames = 0;
+      return ear.press("Nudge");
+    },
+
+    // Ends the recording, and describes it up to now.
+    async heard() {
+      renderOn();
+      const buffer = await rendering;
+      const from = (wanted, other) =>
+        bursts(isolate(buffer, wanted, other)).filter((burst) => burst.start < now);
+      const peak = (side) => buffer.getChannelData(side).reduce((a, b) => Math.max(a, Math.abs(b)));
+      return {
+        metronome: from(metronome, cricket),
+        cricket: from(cricket, metronome),
+        peak: Math.max(peak(0), peak(1)),
+        detail: document.querySelector("#detail").textContent,
+      };
+    },
+  };
+}

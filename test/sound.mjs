@@ -1,0 +1,112 @@
+#!/usr/bin/env node
+// Listens to the built page: every check here is on the samples that its Web Audio puts out.
+import assert from "node:assert/strict";
+import { readFileSync } from "node:fs";
+import { after, test } from "node:test";
+import { openBrowser } from "./parts/chromium.mjs";
+
+const earSource = readFileSync(new URL("parts/ear.js", import.meta.url), "utf8");
+const browser = await openBrowser(process.env.SITE);
+after(() => browser.close());
+
+// Every cricket here has its spot at timing 12 and strength 6. `steps` runs in the page.
+function listen(chosen, steps) {
+  const breeds = ["tin", "copper", "brass", "jade", "garnet", "midnight"];
+  const hunts = breeds.map((breed) => ({ cricket: { breed, swing: 6, lever: 2 }, tried: [] }));
+  const save = `localStorage.setItem("shelf", '${JSON.stringify({ chosen, hunts })}');`;
+  const result = `(${steps})().then(async (marks) => ({ ...marks, ...(await ear.heard()) }))`;
+  return browser.run(save + earSource, result);
+}
+
+const beats = (from, to, beatMs, gapMs = 0) =>
+  Array.from({ length: to - from + 1 }, (_, i) => (from + i) * beatMs + gapMs);
+
+// There's a sound within a millisecond of each of these times after `zero`, and no other.
+function assertTimes(bursts, zero, expected) {
+  const times = bursts.map((burst, i) => {
+    const time = burst.start - zero;
+    return Math.abs(time - expected[i]) <= 1 ? expected[i] : time;
+  });
+  assert.deepEqual(times, expected);
+}
+
+function assertBetween(low, value, high) {
+  assert.ok(low <= value && value <= high, `${value} isn't from ${low} to ${high}`);
+}
+
+test("Tin's chirps trail the clicks by the gap that's stated, though frames stutter", async () => {
+  const heard = await listen("tin", async () => {
+    ear.frameMs = [16, 17, 48, 9, 200];
+    const pressed = await ear.nudge(7, 6);
+    await ear.wait(8400);
+    return { pressed };
+  });
+  const zero = heard.metronome[0].start;
+  assertBetween(0, zero - heard.pressed, 80);
+  assertTimes(heard.metronome, zero, beats(0, 10, 800));
+  assertTimes(heard.cricket, zero, [0, 800, 1080, ...beats(2, 10, 800, 104)]);
+  assert.equal(heard.detail, "It recovered, and now chirps 104 ms after each click.");
+  for (const burst of [...heard.metronome, ...heard.cricket]) assertBetween(0.1, burst.peak, 1);
+  assertBetween(3000, heard.cricket[0].hz, 3150);
+
+  // Three pulses of 70 ms, which start 32 ms apart.
+  assertBetween(130, heard.cricket[0].end - zero, 136);
+});
+
+test("Garnet keeps its own beat and pitch, and leads the clicks by the gap that's stated", async () => {
+  const heard = await listen("garnet", async () => {
+    await ear.nudge(17, 6);
+    await ear.wait(6400);
+  });
+  const zero = heard.metronome[0].start;
+  assertTimes(heard.metronome, zero, beats(0, 10, 620));
+  assertTimes(heard.cricket.slice(-3), zero, beats(8, 10, 620, -143));
+  assert.equal(heard.detail, "It recovered, and now chirps 143 ms before each click.");
+  assertBetween(3700, heard.cricket[0].hz, 3850);
+});
+
+test("the spot brings silence", async () => {
+  const heard = await listen("tin", async () => {
+    await ear.nudge(12, 6);
+    await ear.wait(12_000);
+  });
+  const zero = heard.metronome[0].start;
+  assertTimes(heard.metronome, zero, beats(0, 7, 800));
+  assertTimes(heard.cricket, zero, [0, 800, 1280]);
+  assertBetween(1280, heard.cricket[2].end - zero, 1800);
+});
+
+test("Mute drops a beat that was already sent, and the sound comes back in time", async () => {
+  const heard = await listen("tin", async () => {
+    await ear.nudge(7, 6);
+    await ear.wait(2300);
+    await ear.press("Mute");
+    await ear.wait(1300);
+    await ear.press("Turn sound on");
+    await ear.wait(1500);
+  });
+  const zero = heard.metronome[0].start;
+  assertTimes(heard.metronome, zero, [0, 800, 1600, 4000, 4800]);
+  assertTimes(heard.cricket, zero, [0, 800, 1080, 1704, 4104, 4904]);
+});
+
+test("a speaker that's slow to wake doesn't play the beats that it missed", async () => {
+  const heard = await listen("tin", async () => {
+    ear.wakingMs = 2000;
+    const pressed = await ear.nudge(7, 6);
+    await ear.wait(4400);
+    return { pressed };
+  });
+  const zero = heard.metronome[0].start - 2400;
+  assertBetween(0, zero - heard.pressed, 80);
+  assertTimes(heard.metronome, zero, beats(3, 5, 800));
+  assertTimes(heard.cricket, zero, beats(3, 5, 800, 104));
+});
+
+test("the hardest nudge, right on a click and a chirp, doesn't clip", async () => {
+  const heard = await listen("jade", async () => {
+    await ear.nudge(0, 12);
+    await ear.wait(2400);
+  });
+  assertBetween(0.3, heard.peak, 0.99);
+});
