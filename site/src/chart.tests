@@ -45,6 +45,57 @@ test "a click nudges at the square under it, and a click on an axis does nothing
   expect text_of(tab, ".controls b") == "95% | 12"
 }
 
+test "a click anywhere in a square nudges at that square" {
+  tab = open_game()
+  tab.resize(each(700, 1280), 900)
+  for (timing, strength) in [(1, 11), (18, 2)] {
+    (x, y) = middle_of(timing, strength)
+    for corner in [-13.0, 13.0] {
+      tab.point_at(css("#chart"), x + corner, y + corner)
+      tab.pointer_down()
+      tab.pointer_up()
+      expect text_of(tab, ".controls b") == "{timing * 5}% | {strength}"
+    }
+  }
+}
+
+test "every setting has a square, in line with its labels on the axes" {
+  tab = open_game()
+  expect tab.count(css(".blank")) == 240
+  for timing in 0..20 by 2 {
+    x = middle_of(timing, 1).0.to_fixed(0)
+    expect text_of(tab, "#chart text[x='{x}']") == "{timing * 5}%"
+  }
+
+  for strength in 1..=12 {
+    baseline = (middle_of(0, strength).1 + 5.0).to_fixed(0)
+    expect text_of(tab, "#chart text[y='{baseline}']") == "{strength}"
+  }
+}
+
+test "a held key nudges once, and the browser's own shortcuts are left alone" {
+  tab = open_game()
+  tab.focus(css("#chart"))
+  tab.press(each("ctrl+up", "alt+up", "meta+up"))
+  expect text_of(tab, ".controls b") == "25% | 9"
+  tab.key_down("space")
+  wait(2s)
+  tab.key_repeat("space")
+  expect text_of(tab, "#verdict") == "Listen…"
+}
+
+test "a square that two crickets have tried shows each one's own color" {
+  tab = open_game()
+  try_nudge(tab, 5, 9)
+  tins = tab.attribute(tile(5, 9, part: "rect"), "fill")
+  choose(tab, "Jade")
+  try_nudge(tab, 5, 9)
+  expect tab.attribute(tile(5, 9, part: "rect"), "fill") == "{wheel.color(22)}ff"
+  expect tins != "{wheel.color(22)}ff"
+  choose(tab, "Tin")
+  expect tab.attribute(tile(5, 9, part: "rect"), "fill") == tins
+}
+
 test "a finger aims with one tap and nudges with a second, unless that's interrupted" {
   tab = open_game()
   tap_square(tab, 3, 4)

@@ -35,6 +35,14 @@ test "the tape and the dial show the shift that the chart does" {
   expect (tab.attribute(css(".trace"), "points") else "").contains(" 489.4,45.0 ")
 }
 
+test "the dial's rim is a key to the chart's colors" {
+  tab = open_game()
+  for shift in -49..=50 {
+    wedge = css("#dial path[transform='rotate({F64(shift * 36) / 10.0})']")
+    expect tab.attribute(wedge, "fill") == "{wheel.color(shift)}ff"
+  }
+}
+
 test "a trial that's cut short by another still counts, and doesn't affect the next" {
   tab = open_game()
   start_nudge(tab, 12, 7)

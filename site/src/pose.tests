@@ -16,3 +16,9 @@ test "nothing moves once the cricket is hushed" (later: u16) {
   expect of_metronome(hushed, 800 + Int(later)) == 0.0
   expect of_cricket(hushed, 800 + Int(later)) == of_cricket(hushed, 800)
 }
+
+test "the metronome's arm is upright on each click, and swings out between them" (beats: u8) {
+  calm = playback.left_alone(tin)
+  expect of_metronome(calm, 100 * Int(beats)).is_near(0.0, 1e-9)
+  expect of_metronome(calm, 100 * Int(beats) + 50).abs() == 24.0
+}
