@@ -1,11 +1,9 @@
 // Plays the page in two tabs, beside a plain model of the rules that README.md gives.
-import json
 import random
 import test_tabs { BrowserTab, css, open_tab, wait }
 import ./beat { Setting }
 import ./cricket { Breed }
-import ./player { Earplugs, choose, open_game, start_nudge, text_of, tile }
-import ./shelf { Shelf }
+import ./player { Earplugs, choose, open_game, saved_spot, start_nudge, text_of, tile }
 import ./speaker { Speaker }
 
 with test_tabs, Speaker = Earplugs {}
@@ -24,7 +22,8 @@ data Search {
   best: Int? = none,
 }
 
-// `trials` has the square that each tab is trying.
+// `trials` has the square that each tab is trying. The page hides each spot at random, so that's
+// the one thing that the model reads from the save.
 data Model { chosen: Breed = :tin, searches: List<Search>, trials: List<Setting?> = [none, none] }
 
 fn Model.end_trial(edit self, side: Side) {
@@ -36,12 +35,6 @@ fn Model.end_trial(edit self, side: Side) {
   search.is_won = true
   if not search.has_peeked { search.best = min(search.best else 240, search.tried.size) }
   @trials = [none, none]
-}
-
-// The page hides a spot at random, so this is the one thing that the model has to be told.
-fn saved_spot(tab: BrowserTab, breed: Breed) -> Setting {
-  saved = json.decode<Shelf>(tab.stored(:local, "shelf") else "")
-  saved.hunts[Int(breed)].cricket.quiet_spot()
 }
 
 fn Model.take_step(edit self, tab: BrowserTab, side: Side, step: Step) {

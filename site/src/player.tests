@@ -1,7 +1,10 @@
 // Steps and questions that the page tests share.
 import json
 import test_tabs { BrowserTab, css, open_blank_tab }
+import ./beat { Setting }
+import ./cricket { Breed }
 import ./score { Sound }
+import ./shelf { Shelf }
 import ./speaker { Speaker }
 
 pub data Earplugs {}
@@ -31,6 +34,14 @@ pub fn open_game() -> BrowserTab {
   tab.store(:local, "shelf", `{"chosen":"tin","hunts":[` + hunts.join(",") + `]}`)
   tab.visit("/")
   tab
+}
+
+pub fn saved_shelf(tab: BrowserTab) -> Shelf {
+  json.decode<Shelf>(tab.stored(:local, "shelf") else "")
+}
+
+pub fn saved_spot(tab: BrowserTab, breed: Breed) -> Setting {
+  saved_shelf(tab).hunt_for(breed).cricket.quiet_spot()
 }
 
 pub fn choose(tab: BrowserTab, breed: Str) { tab.click(css("[role=tab]", showing: breed)) }

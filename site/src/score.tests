@@ -9,6 +9,6 @@ test "sounds that start together never overload the speaker" (cricket: Cricket) 
 }
 
 test "every sound begins on its tick, so the ear hears the shift that's measured" {
-  sound = each(Sound.click, Sound.chirp(:jade, 0.05), Sound.knock(1))
+  sound = each([Sound.click, Sound.knock(1)] + Breed.all.map(breed => Sound.chirp(breed, 0.05)))
   expect tones(sound).any(tone => tone.delay == 0.0 and tone.volume > 0.0)
 }
