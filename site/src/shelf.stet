@@ -8,6 +8,19 @@ import ./hunt { Hunt }
 pub type Shelf { chosen: Breed, pub readonly hunts: List<Hunt> }
   claim @hunts.size == Breed.all.size
   claim every i in 0..@hunts.size { Int(@hunts[i].cricket.breed) == i }
+  // Whatever changes one hunt leaves the other five alone, and no breed's best gets worse.
+  claim every method {
+    every breed: Breed {
+      @hunt_for(breed) == (old self).hunt_for(breed) or changes_only(breed, old self, self)
+    }
+  }
+  claim every method {
+    every breed: Breed {
+      if (old self).hunt_for(breed).best() is some(earlier) {
+        @hunt_for(breed).best() is some(now) and now <= earlier
+      }
+    }
+  }
 
 pub Shelf is Json
 
