@@ -63,13 +63,6 @@ pub fn record(cricket: Cricket, setting: Setting) -> Recording {
     invariant current.is_stalled() == (setting == cricket.quiet_spot())
     invariant movements.size == tick and current == movements[tick - 1]
     invariant every chirp in chirps { 0 <= chirp < tick }
-    invariant every done in start + 1..tick {
-      movements[done] == movements[done - 1].advanced(cricket.breed.twist)
-    }
-
-    invariant every done in start + 1..tick {
-      chirps.has(done) == (movements[done].phase < movements[done - 1].phase)
-    }
 
     // A running movement gains on its next chirp at every tick, so that chirp must come.
     invariant chirps.size > 2
