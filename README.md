@@ -7,7 +7,7 @@ round one hidden square, where a nudge stops the chirping. The page synthesizes 
 It's written in Stet, whose pages are experimental, and it has been tried only in Chromium.
 
     stet run --watch    # serves the page, and prints its address
-    stet test           # needs Node 22.15 or later, and Chromium
+    stet test --scripts # needs Node 22.15 or later, and Chromium
     stet prove
     stet release        # writes the site to site/dist
 
@@ -27,34 +27,54 @@ tabs share it. A hidden tab pauses.
 
 ## The rules
 
-Timing has 20 whole steps and strength has 12, and their types allow nothing else.
-
 **Proved,** for every cricket and every setting:
 
-- Exactly one setting silences the cricket. After that nudge its trial has no more chirps, and
-  after any other it chirps again.
-- Every trial is in the same settled rhythm until its nudge.
-- Each shift that's given to the chart is the distance from the nearest click to the last simulated
-  chirp of that square's trial.
-- No two shifts get the same hue.
-- Until the spot is found, the chart is given just the squares that were tried. No nudge counts
-  twice, or after the win.
+- Exactly one setting silences the cricket, and it's on the chart. After that nudge no chirp is
+  played, however long you listen, and after any other it chirps again.
+- Every trial is in the same settled rhythm until its nudge. The clockwork keeps that rhythm by
+  itself, and chirps on each click.
+- From the nudge on, a trial's recording is its own breed's clockwork, run tick by tick. Its chirps
+  are in order, with one at each pass of the top and no others.
+- Each shift that's given to the chart is the distance from the nearest click to the last of those
+  chirps. No two shifts get the same hue.
+- The recording that's played for a square is the one that the chart measures. Its verdict comes
+  when the trial ends, and is that square's outcome.
+- The sounds for a tick have a chirp just when the recording does, a click on each beat until the
+  cricket is hushed, and a knock at the nudge. A tick is 1% of that breed's own beat.
+- A hunt is won just when a nudge that was tried brought quiet. Until then the chart is given just
+  the squares that were tried, and afterward all 240. No nudge counts twice, or after the win.
+- A breed's best is its shortest win without a peek, and never gets worse. A peek after the win is
+  free.
+- Winding up moves the spot and starts a fresh hunt, but never throws away one that's under way.
+- A nudge, a peek or a winding reaches the hunt that it names, and leaves the other five alone.
 - Simulating and measuring a trial never panics.
+
+**Where the proofs stop.** They're about plain values. None covers the views, or the code in game,
+cues and speaker, which chooses the hunt to name, keeps time and makes the sound. They take the
+clockwork's equations as written, and don't say that it has settled by the last beat.
 
 **Only tested:**
 
+- In all 230,400 trials, the rhythm has settled by the last beat, and each shift is within 3% of a
+  beat of this oscillator's exact solution.
+- The shifts go once round the wheel on a ring about the spot, and the hints are true.
 - The page paints each square with its shift's color, and all 100 colors stay distinct on a screen.
-- The rhythm has settled by a trial's last beat.
-- The shifts are within 3% of a beat of this oscillator's exact solution, and they go once round the
-  wheel on a ring about the spot.
-- The tape, the dial, the words and the times that are sent to the speaker agree with the chart.
-- The controls, saving, two tabs at once, and the fit on a phone.
+- The tape, the dial and the words agree with the chart. So do the times that are sent to the
+  speaker, in one trial of each breed.
+- The sound itself. test/sound.mjs renders the built page's Web Audio in Chromium, and finds Tin's and
+  Garnet's beats in the samples, within 1 ms of their times. It also checks pitch, clipping, muting
+  and the final quiet. It steps the clocks itself, so it says nothing about a real device's delays.
+- The controls act on the cricket that's out, and a trial that's cut short counts. A plain model
+  checks that for all six crickets, in two tabs, through reloads.
+- Spots are hidden at random, saving works, and the page fits a phone.
 
-The tests run the Web Audio code, but don't listen to what comes out of it.
+**Checked as it runs:** a save is refused, and a new game starts, unless it has one hunt for each
+breed, every setting is a whole step on the chart, and no nudge is repeated or follows the win.
 
 ## The code
 
-It's all in site/src, with each file's tests and styles beside it.
+It's all in site/src, with each file's tests and styles beside it. The model is model.tests, and the
+script that listens is in test/.
 
 | Part | Files |
 |-|-|
