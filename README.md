@@ -29,8 +29,8 @@ tabs share it. A hidden tab pauses.
 
 **Proved,** for every cricket and every setting:
 
-- Exactly one setting silences the cricket, and it's on the chart. After that nudge no chirp is
-  played, however long you listen, and after any other it chirps again.
+- Exactly one setting silences the cricket, and it's on the chart. After that nudge its sounds have
+  no chirp, however long you listen, and after any other it chirps again.
 - Every trial is in the same settled rhythm until its nudge. The clockwork keeps that rhythm by
   itself, and chirps on each click.
 - From the nudge on, a trial's recording is its own breed's clockwork, run tick by tick. Its chirps
@@ -57,13 +57,14 @@ clockwork's equations as written, and don't say that it has settled by the last 
 
 - In all 230,400 trials, the rhythm has settled by the last beat, and each shift is within 3% of a
   beat of this oscillator's exact solution.
-- The shifts go once round the wheel on a ring about the spot, and the hints are true.
+- The shifts go once round the wheel on a ring about the spot.
+- The hints for Tin, Copper, Brass and Garnet are true of every spot.
 - The page paints each square with its shift's color, and all 100 colors stay distinct on a screen.
 - The tape, the dial and the words agree with the chart. So do the times that are sent to the
   speaker, in one trial of each breed.
-- The sound itself. test/sound.mjs renders the built page's Web Audio in Chromium, and finds Tin's and
-  Garnet's beats in the samples, within 1 ms of their times. It also checks pitch, clipping, muting
-  and the final quiet. It steps the clocks itself, so it says nothing about a real device's delays.
+- The sound itself. test/sound.mjs renders the built page's Web Audio in Chromium, and finds Tin's
+  and Garnet's beats in the samples, within 1 ms of their times. It also checks pitch, clipping,
+  muting and the final quiet. It steps the clocks itself, so it can't show a real device's delays.
 - The controls act on the cricket that's out, and a trial that's cut short counts. A plain model
   checks that for all six crickets, in two tabs, through reloads.
 - Spots are hidden at random, saving works, and the page fits a phone.
