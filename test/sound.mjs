@@ -110,3 +110,14 @@ test("the hardest nudge, right on a click and a chirp, doesn't clip", async () =
   });
   assertBetween(0.3, heard.peak, 0.99);
 });
+
+test("Tin trails the click by the stated gap on a device with a large audio buffer", async () => {
+  const heard = await listen("tin", async () => {
+    ear.block = 8192;
+    await ear.nudge(7, 6);
+    await ear.wait(8600);
+  });
+  const zero = heard.metronome[0].start;
+  assertTimes(heard.metronome, zero, beats(0, 10, 800));
+  assertTimes(heard.cricket, zero, [0, 800, 1080, ...beats(2, 10, 800, 104)]);
+});

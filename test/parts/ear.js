@@ -5,7 +5,6 @@
   const length = 14_000 * samplesPerMs;
 
   // As on a real device, the audio clock moves a block at a time, and starts long after the page's.
-  const block = 1024;
   let now = 5000;
   let audioStart = null;
   let audio = null;
@@ -24,6 +23,9 @@
     get state() {
       return now >= (audioStart ?? Infinity) ? "running" : "suspended";
     }
+    get baseLatency() {
+      return ear.block / this.sampleRate;
+    }
     async resume() {
       audioStart ??= now + ear.wakingMs;
     }
@@ -37,7 +39,8 @@
   }
 
   async function renderToNow() {
-    const due = Math.floor(((now - (audioStart ?? now)) * samplesPerMs) / block) * block;
+    const samples = (now - (audioStart ?? now)) * samplesPerMs;
+    const due = Math.floor(samples / ear.block) * ear.block;
     if (due <= rendered) return;
     rendered = due;
     const paused = audio.suspend((due - 0.5) / audio.sampleRate);
@@ -78,6 +81,7 @@
   }
 
   window.ear = {
+    block: 1024,
     frameMs: [16],
     wakingMs: 0,
 
