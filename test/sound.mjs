@@ -9,13 +9,14 @@ const earSource = readFileSync(new URL("parts/ear.js", import.meta.url), "utf8")
 const browser = await openBrowser(process.env.SITE);
 after(() => browser.close());
 
-// Every cricket here has its spot at timing 12 and strength 6. `steps` runs in the page.
-function listen(chosen, steps) {
+// Every cricket here has its spot at timing 12 and strength 6. `steps` runs in the page, and
+// `device` has the settings of `ear` to begin with.
+function listen(chosen, steps, device = {}) {
   const breeds = ["tin", "copper", "brass", "jade", "garnet", "midnight"];
   const hunts = breeds.map((breed) => ({ cricket: { breed, swing: 6, lever: 2 }, tried: [] }));
   const save = `localStorage.setItem("shelf", '${JSON.stringify({ chosen, hunts })}');`;
   const result = `(${steps})().then(async (marks) => ({ ...marks, ...(await ear.heard()) }))`;
-  return browser.run(save + earSource, result);
+  return browser.run(`${save}${earSource}Object.assign(ear, ${JSON.stringify(device)});`, result);
 }
 
 const beats = (from, to, beatMs, gapMs = 0) =>
@@ -121,3 +122,22 @@ test("Tin trails the click by the stated gap on a device with a large audio buff
   assertTimes(heard.metronome, zero, beats(0, 10, 800));
   assertTimes(heard.cricket, zero, [0, 800, 1080, ...beats(2, 10, 800, 104)]);
 });
+
+// However a device's clocks run, the player hears the trial's own rhythm.
+for (const block of [128, 2048, 4096, 8192]) {
+  for (const frameMs of [[8], [16, 17, 48, 9, 200]]) {
+    for (const stallMs of [0, 150]) {
+      const device = { block, frameMs, stallMs };
+      test(`the rhythm is exact with ${JSON.stringify(device)}`, async () => {
+        const steps = async () => {
+          await ear.nudge(7, 6);
+          await ear.wait(4600);
+        };
+        const heard = await listen("tin", steps, device);
+        const zero = heard.metronome[0].start;
+        assertTimes(heard.metronome, zero, beats(0, 5, 800));
+        assertTimes(heard.cricket, zero, [0, 800, 1080, ...beats(2, 5, 800, 104)]);
+      });
+    }
+  }
+}

@@ -21,13 +21,13 @@
       audio = this;
     }
     get state() {
-      return now >= (audioStart ?? Infinity) ? "running" : "suspended";
+      return now + ear.stallMs >= (audioStart ?? Infinity) ? "running" : "suspended";
     }
     get baseLatency() {
       return ear.block / this.sampleRate;
     }
     async resume() {
-      audioStart ??= now + ear.wakingMs;
+      audioStart ??= now + ear.wakingMs + ear.stallMs;
     }
   };
 
@@ -83,7 +83,10 @@
   window.ear = {
     block: 1024,
     frameMs: [16],
+
+    // How long the audio stays suspended, and how long its clock then stands still though it runs.
     wakingMs: 0,
+    stallMs: 0,
 
     async wait(ms) {
       for (const end = now + ms; now < end; ) {
