@@ -54,6 +54,17 @@ test("Tin's chirps trail the clicks by the gap that's stated, though frames stut
   assertBetween(130, heard.cricket[0].end - zero, 136);
 });
 
+test("a trial's first beat is in time, though the frame after the nudge is slow", async () => {
+  const heard = await listen("tin", async () => {
+    await ear.nudge(7, 6);
+    await ear.frame(200);
+    await ear.wait(2000);
+  });
+  const zero = heard.metronome[0].start;
+  assertTimes(heard.metronome, zero, beats(0, 2, 800));
+  assertTimes(heard.cricket, zero, [0, 800, 1080, 1704]);
+});
+
 test("Garnet keeps its own beat and pitch, and leads the clicks by the gap that's stated", async () => {
   const heard = await listen("garnet", async () => {
     await ear.nudge(17, 6);

@@ -1,5 +1,5 @@
 // Runs in the page, ahead of its script. The page's Web Audio renders into a buffer in place of a
-// loudspeaker, and its clocks move only in `ear.wait`, so a busy machine can't change a result.
+// loudspeaker, and its clocks move only when `ear` says, so a busy machine can't change a result.
 {
   const samplesPerMs = 48;
   const length = 14_000 * samplesPerMs;
@@ -88,12 +88,16 @@
     wakingMs: 0,
     stallMs: 0,
 
+    async frame(ms) {
+      now += ms;
+      await renderToNow();
+      for (const callback of frameCallbacks.splice(0)) callback(now);
+      await settle();
+    },
+
     async wait(ms) {
       for (const end = now + ms; now < end; ) {
-        now = Math.min(now + ear.frameMs[frames++ % ear.frameMs.length], end);
-        await renderToNow();
-        for (const callback of frameCallbacks.splice(0)) callback(now);
-        await settle();
+        await ear.frame(Math.min(ear.frameMs[frames++ % ear.frameMs.length], end - now));
       }
     },
 
