@@ -152,3 +152,31 @@ for (const block of [128, 2048, 4096, 8192]) {
     }
   }
 }
+
+// Whatever starts the playing afresh, and however that first frame goes, it opens with a whole
+// beat, which is heard just after that frame is drawn.
+const starts = [
+  { label: "Nudge", beatMs: 800, chirps: [0, 800, 1080] },
+  { label: "Skip to the result", beatMs: 800, chirps: [104, 904] },
+  { label: "Jade", beatMs: 780, chirps: [0, 780] },
+];
+
+for (const { label, beatMs, chirps } of starts) {
+  for (const firstFrame of [[16, 0], [200, 0], [70, 60], [200, 150]]) {
+    test(`"${label}" starts on the beat, with a first frame of ${firstFrame}`, async () => {
+      const steps = `async () => {
+        await ear.nudge(7, 6);
+        await ear.wait(400);
+        const pressed = await ear.press("${label}");
+        await ear.frame(${firstFrame});
+        await ear.wait(1300);
+        return { drawn: pressed + ${firstFrame[0]} };
+      }`;
+      const heard = await listen("tin", steps);
+      const zero = heard.metronome[1].start;
+      assertBetween(15, zero - heard.drawn, 80);
+      assertTimes(heard.metronome.slice(1), zero, [0, beatMs]);
+      assertTimes(heard.cricket.slice(1), zero, chirps);
+    });
+  }
+}

@@ -88,10 +88,11 @@
     wakingMs: 0,
     stallMs: 0,
 
-    async frame(ms) {
+    // A busy page runs a frame `lateMs` after the time that it's stamped with.
+    async frame(ms, lateMs = 0) {
       now += ms;
       await renderToNow();
-      for (const callback of frameCallbacks.splice(0)) callback(now);
+      for (const callback of frameCallbacks.splice(0)) callback(now - lateMs);
       await settle();
     },
 
@@ -103,7 +104,7 @@
 
     async press(label) {
       const buttons = [...document.querySelectorAll("button")];
-      buttons.find((button) => button.textContent.trim() === label).click();
+      buttons.find((button) => button.textContent.trim().startsWith(label)).click();
       await settle();
       return now;
     },
