@@ -115,6 +115,22 @@ test("a speaker that's slow to wake doesn't play the beats that it missed", asyn
   assertTimes(heard.cricket, zero, beats(3, 5, 800, 104));
 });
 
+test("the sound carries on with the picture after the device has slept", async () => {
+  const heard = await listen("tin", async () => {
+    await ear.nudge(7, 6);
+    await ear.wait(2000);
+    const woke = ear.sleep(60_000);
+    await ear.wait(2000);
+    return { woke };
+  });
+
+  // The picture skips 250 ms of the sleep, which leaves 150 ms to the next beat.
+  const zero = heard.metronome[3].start;
+  assertBetween(150, zero - heard.woke, 230);
+  assertTimes(heard.metronome.slice(3), zero, beats(0, 2, 800));
+  assertTimes(heard.cricket.slice(4), zero, beats(0, 2, 800, 104));
+});
+
 test("the hardest nudge, right on a click and a chirp, doesn't clip", async () => {
   const heard = await listen("jade", async () => {
     await ear.nudge(0, 12);

@@ -13,9 +13,12 @@ pub port Speaker {
   cancel()
 }
 
-// Everything is played this many seconds late, so that a sound that's due at once isn't clipped.
-const latency = 0.05
-const largest_drift = 0.04
+// Everything is played this many seconds later than the device's buffer needs, so that a sound
+// that's due at once isn't clipped.
+const headroom = 0.04
+
+// How many seconds further the sound may fall behind the picture, to keep its rhythm.
+const longest_lag = 0.5
 
 var audio: AudioContext? = none
 var output: GainNode? = none
@@ -44,9 +47,10 @@ fn schedule(sound: Sound, at_ms: F64) {
 
   // A suspended context would save its sounds up, and then play them all at once.
   if context.state != :running { return }
+  is_first = @output is none
   panner = StereoPannerNode(context, pan: score.pan(sound))
   panner.connect(open_output(context))
-  start = audio_time(context, at_ms)
+  start = audio_time(context, at_ms, is_first)
   for tone in score.tones(sound) { ring(context, tone, start + tone.delay).connect(panner) }
 }
 
@@ -64,11 +68,18 @@ fn fade_out() {
   node.gain.set_target_at_time(0.0, context.current_time, 0.005)
 }
 
-// The audio clock is read in jumps, so following it closely would make the rhythm stumble.
-fn audio_time(context: AudioContext, at_ms: F64) -> F64 {
-  offset = context.current_time - window.performance.now() / 1000.0
-  if (offset - @clock_offset).abs() > largest_drift { @clock_offset = offset }
-  max(at_ms / 1000.0 + @clock_offset + latency, context.current_time)
+// The audio clock moves a buffer at a time, so following it would make the rhythm stumble. The
+// offset is corrected for the first sound after a silence, when nobody can hear that. Later on, it
+// changes only if it would put a sound in the past, or far behind the picture.
+fn audio_time(context: AudioContext, at_ms: F64, is_first: Bool) -> F64 {
+  at = at_ms / 1000.0
+  latency = context.base_latency + headroom
+  now = context.current_time
+  ideal = now + latency + max(at - window.performance.now() / 1000.0, 0.0)
+  earliest = if is_first { now + latency } else { now }
+  latest = ideal + if is_first { latency } else { longest_lag }
+  if not (earliest <= at + @clock_offset <= latest) { @clock_offset = ideal - at }
+  at + @clock_offset
 }
 
 fn ring(context: AudioContext, tone: Tone, start: F64) -> GainNode {

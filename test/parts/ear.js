@@ -102,6 +102,13 @@
       }
     },
 
+    // The device sleeps: there are no frames, and the audio clock stops while the page's goes on.
+    sleep(ms) {
+      now += ms;
+      audioStart += ms;
+      return now;
+    },
+
     async press(label) {
       const buttons = [...document.querySelectorAll("button")];
       buttons.find((button) => button.textContent.trim().startsWith(label)).click();
