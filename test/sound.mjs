@@ -59,8 +59,11 @@ test("a trial's first beat is in time, though the frame after the nudge is slow"
     await ear.nudge(7, 6);
     await ear.frame(200);
     await ear.wait(2000);
+    const [tick] = document.querySelector(".countdown").getAttribute("stroke-dasharray").split(" ");
+    return { pictureZero: performance.now() - 8 * tick };
   });
   const zero = heard.metronome[0].start;
+  assertBetween(0, zero - heard.pictureZero, 80);
   assertTimes(heard.metronome, zero, beats(0, 2, 800));
   assertTimes(heard.cricket, zero, [0, 800, 1080, 1704]);
 });
@@ -124,9 +127,9 @@ test("the sound carries on with the picture after the device has slept", async (
     return { woke };
   });
 
-  // The picture skips 250 ms of the sleep, which leaves 150 ms to the next beat.
+  // The trial began after a frame of 16 ms, and skips 250 ms of the sleep, which leaves 166 ms.
   const zero = heard.metronome[3].start;
-  assertBetween(150, zero - heard.woke, 230);
+  assertBetween(0, zero - heard.woke - 166, 80);
   assertTimes(heard.metronome.slice(3), zero, beats(0, 2, 800));
   assertTimes(heard.cricket.slice(4), zero, beats(0, 2, 800, 104));
 });

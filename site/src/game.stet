@@ -18,19 +18,20 @@ pub var aim = Setting { timing: 5, strength: 9 }
 pub var playing = playback.left_alone(@current.cricket)
 pub var is_peeking = false
 var ticks_played = 0.0
+var last_frame: F64? = none
 
 pub live tick = Size(@ticks_played.to_int_clamped())
 pub live stage = @playing.stage_at(@tick)
 
 task keep_time {
-  var last_frame = await Window.next_frame()
   loop {
     now = await Window.next_frame()
 
     // A hidden tab gets no frames, so time stops where the sound that was sent ahead runs out.
-    run_to(@ticks_played + min(now - last_frame, cues.lookahead_ms) / @playing.tick_ms())
+    elapsed = min(now - (@last_frame else now), cues.lookahead_ms)
+    run_to(@ticks_played + elapsed / @playing.tick_ms())
     cues.send(@playing, @ticks_played, now)
-    last_frame = now
+    @last_frame = now
   }
 }
 
@@ -62,8 +63,14 @@ fn run_to(ticks: F64) {
 
 fn play(take next: Playback, from: Size = 0) {
   @playing = next
-  @ticks_played = F64(from)
-  cues.jump_to(from)
+  jump_to(from)
+}
+
+// Time goes on from the next frame, so that a slow one can't leave the first sounds behind.
+fn jump_to(tick: Size) {
+  @ticks_played = F64(tick)
+  @last_frame = none
+  cues.jump_to(tick)
 }
 
 pub fn aim_at(setting: Setting) { @aim = setting }
@@ -71,7 +78,7 @@ pub fn aim_at(setting: Setting) { @aim = setting }
 pub fn skip_to_result() {
   if not @stage.is_under_way() { return }
   run_to(F64(trial_ticks))
-  cues.jump_to(trial_ticks)
+  jump_to(trial_ticks)
 }
 
 // A trial that's cut short still counts. If it wins the hunt, the quiet stands.
