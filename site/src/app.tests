@@ -108,6 +108,39 @@ test "two tabs that nudge at once share one chart" {
   expect text_of(first, "#count") == "2 nudges" and text_of(second, "#count") == "2 nudges"
 }
 
+test "a new player's first nudge isn't lost to a second tab that they open meanwhile" {
+  first = open_tab("/")
+  start_nudge(first, 3, 1)
+  first.hide()
+  second = open_tab("/")
+  try_nudge(second, 8, 1)
+  first.show()
+  wait(7s)
+  expect text_of(first, "#count") == "2 nudges" and text_of(second, "#count") == "2 nudges"
+}
+
+// A browser has no lock on its storage, so if several tabs answered with a save, one would be lost.
+test "tabs in mid-trial save nothing when another picks a cricket, and their nudges count" {
+  (first, second) = (open_game(), open_tab("/"))
+  start_nudge(first, 3, 1)
+  start_nudge(second, 8, 1)
+  var from_third = saved_shelf(first)
+  from_third.choose(:jade)
+  first.store(:local, "shelf", json.encode(from_third))
+  wait(1s)
+  expect saved_shelf(first) == from_third
+  choose(first, "Tin")
+  expect text_of(first, "#count") == "2 nudges"
+}
+
+test "a winning nudge isn't lost to a reload before its verdict" {
+  tab = open_game()
+  start_nudge(tab, 12, 6)
+  wait(6s)
+  tab.reload()
+  expect text_of(tab, "[aria-selected=true]") == "Tin Best: 1 nudge"
+}
+
 test "a trial is abandoned if another tab winds its cricket up" {
   (first, second) = (open_game(), open_tab("/"))
   try_nudge(first, 12, 6)
