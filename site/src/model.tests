@@ -3,7 +3,7 @@ import random
 import test_tabs { BrowserTab, css, open_tab, wait }
 import ./beat { Setting }
 import ./cricket { Breed }
-import ./player { Earplugs, choose, open_game, saved_spot, start_nudge, text_of, tile }
+import ./player { Earplugs, choose, open_game, saved_shelf, saved_spot, start_nudge, text_of, tile }
 import ./speaker { Speaker }
 
 with test_tabs, Speaker = Earplugs {}
@@ -22,30 +22,44 @@ data Search {
   best: Int? = none,
 }
 
-// `trials` has the square that each tab is trying. The page hides each spot at random, so that's
-// the one thing that the model reads from the save.
-data Model { chosen: Breed = :tin, searches: List<Search>, trials: List<Setting?> = [none, none] }
+// A trial of a new square has counted already, but its own tab doesn't show that until it ends.
+data Trial { setting: Setting, is_new: Bool, earlier_best: Int? }
 
-fn Model.end_trial(edit self, side: Side) {
-  setting = @trials[Int(side)].take() else return
+// `trials` has what each tab is playing. The page hides each spot at random, so that's the one
+// thing that the model reads from the save.
+data Model { chosen: Breed = :tin, searches: List<Search>, trials: List<Trial?> = [none, none] }
+
+fn Model.shown(self, side: Side, breed: Breed) -> Search {
+  search = @searches[Int(breed)]
+  trial = @trials[Int(side)] else return search
+  if breed != @chosen or not trial.is_new { return search }
+  tried = search.tried.filter(setting => setting != trial.setting)
+  Search { ..search, tried, is_won: false, best: trial.earlier_best }
+}
+
+fn Model.start_trial(edit self, side: Side, setting: Setting) {
   edit search = @searches[Int(@chosen)]
-  if search.is_won or search.tried.has(setting) { return }
-  search.tried.push(setting)
-  if setting != search.spot { return }
-  search.is_won = true
-  if not search.has_peeked { search.best = min(search.best else 240, search.tried.size) }
-  @trials = [none, none]
+  is_new = not search.is_won and not search.tried.has(setting)
+  trial = Trial { setting, is_new, earlier_best: search.best }
+  if is_new { search.tried.push(setting) }
+  if is_new and setting == search.spot {
+    search.is_won = true
+    if not search.has_peeked { search.best = min(search.best else 240, search.tried.size) }
+    @trials = [none, none]
+  }
+
+  @trials[Int(side)] = trial
 }
 
 fn Model.take_step(edit self, tab: BrowserTab, side: Side, step: Step) {
   at = Int(@chosen)
   was = copy @searches[at]
+  looked_won = @shown(side, @chosen).is_won
   match step {
     :pick(breed) => {
       choose(tab, breed.title)
       if breed == @chosen { return }
-      @end_trial(side)
-      for other in Side.all { @end_trial(other) }
+      @trials = [none, none]
       @chosen = breed
     }
     :nudge(aim) => {
@@ -56,13 +70,13 @@ fn Model.take_step(edit self, tab: BrowserTab, side: Side, step: Step) {
       }
 
       start_nudge(tab, setting.timing, setting.strength)
-      @end_trial(side)
-      if @searches[at].is_won == was.is_won { @trials[Int(side)] = setting }
+      @trials[Int(side)] = none
+      if looked_won == was.is_won { @start_trial(side, setting) }
     }
     :finish => {
       expect tab.is_visible("Skip to the result") == (@trials[Int(side)] is not none)
       if @trials[Int(side)] is not none { tab.click("Skip to the result") }
-      @end_trial(side)
+      @trials[Int(side)] = none
     }
     :toggle_peek => if tab.is_visible("Close it up") {
       tab.click("Close it up")
@@ -70,7 +84,7 @@ fn Model.take_step(edit self, tab: BrowserTab, side: Side, step: Step) {
       tab.click("Peek inside")
       if not was.is_won { @searches[at].has_peeked = true }
     }
-    :wind_up => if was.is_won {
+    :wind_up => if looked_won {
       tab.click("Wind it up")
       @searches[at] = Search { spot: saved_spot(tab, @chosen), best: was.best }
       @trials = [none, none]
@@ -87,14 +101,14 @@ fn nudges(count: Int) -> Text {
   if count == 1 { "1 nudge" } else { "{count} nudges" }
 }
 
-fn Model.compare(self, tab: BrowserTab) {
+fn Model.compare(self, tab: BrowserTab, side: Side) {
   expect tab.texts(css("[role=tab]")) == Breed.all.map(breed => {
-    search = @searches[Int(breed)]
+    search = @shown(side, breed)
     state = if search.is_won { "Hushed" } else { "Chirping" }
     "{breed.title} {search.best.map(best => "Best: {nudges(best)}") else state}"
   })
 
-  search = @searches[Int(@chosen)]
+  search = @shown(side, @chosen)
   peek = if search.has_peeked { " and a peek" } else { "" }
   expect text_of(tab, "[aria-selected=true]").starts_with(@chosen.title)
   expect text_of(tab, "#count") == "{nudges(search.tried.size)}{peek}"
@@ -104,7 +118,10 @@ fn Model.compare(self, tab: BrowserTab) {
   expect search.tried.all(setting => tab.count(tile(setting.timing, setting.strength)) == 1)
 
   // Nobody sees inside during a hunt that could still set a best.
-  expect search.is_won or search.has_peeked or not tab.is_visible(css("#works"))
+  expect @searches[Int(@chosen)].is_won or search.has_peeked or not tab.is_visible(css("#works"))
+
+  // Every nudge that has been made is in the save, so it doesn't depend on what becomes of its tab.
+  expect saved_shelf(tab).hunts.map(hunt => hunt.tried) == @searches.map(it => it.tried)
 }
 
 fn play(steps: [(Side, Step)]) {
@@ -115,7 +132,7 @@ fn play(steps: [(Side, Step)]) {
   for (side, step) in steps {
     model.take_step(tabs[Int(side)], side, step)
     wait(20ms)
-    for tab in tabs { model.compare(tab) }
+    for other in Side.all { model.compare(tabs[Int(other)], other) }
   }
 }
 
