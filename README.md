@@ -21,9 +21,9 @@ It's written in Stet, whose pages are experimental, and it has been tried only i
   its whole chart fills in, and **Wind it up** hides its spot somewhere else.
 - **Peek inside** shows why it works, and makes the spot easy to find. That hunt then sets no best.
 
-A square counts once, however often you try it. A trial still counts if you cut it short with
-another nudge or another cricket, but not if you reload. Progress is saved in the browser, and its
-tabs share it. A hidden tab pauses.
+A square counts once, however often you try it. It counts from the moment that you pick it, even if
+you cut its trial short or reload. Progress is saved in the browser, and its tabs share it, so
+another tab shows a result without waiting for the trial. A hidden tab pauses.
 
 ## The rules
 

@@ -10,13 +10,22 @@ import ./trial { trial_ticks }
 var first_shelf = Shelf(Random.below(1_000_000_000))
 live saved = storage.slot("shelf", @first_shelf)
 
-pub live progress = @saved.value
+// A nudge is saved as it's made, but a new one goes on this tab's chart only when its trial ends.
+pub live progress = if @is_new_nudge
+    and @stage.is_under_way()
+    and @playing.setting is some(setting) {
+  @saved.value.without(@playing.cricket, setting)
+} else {
+  @saved.value
+}
+
 pub live current = @progress.current()
 pub live marks = @current.marks()
 
 pub var aim = Setting { timing: 5, strength: 9 }
-pub var playing = playback.left_alone(@current.cricket)
+pub var playing = playback.left_alone(@saved.value.current().cricket)
 pub var is_peeking = false
+var is_new_nudge = false
 var ticks_played = 0.0
 var last_frame: F64? = none
 
@@ -29,7 +38,7 @@ task keep_time {
 
     // A hidden tab gets no frames, so time stops where the sound that was sent ahead runs out.
     elapsed = min(now - (@last_frame else now), cues.lookahead_ms)
-    run_to(@ticks_played + elapsed / @playing.tick_ms())
+    @ticks_played += elapsed / @playing.tick_ms()
     cues.send(@playing, @ticks_played, now)
     @last_frame = now
   }
@@ -39,8 +48,6 @@ task keep_time {
 task bring_out_cricket {
   restart on @current.cricket, @current.is_won()
 
-  // A trial that another tab has cut short counts too.
-  skip_to_result()
   @is_peeking = false
   chosen = @current.cricket
   if @current.is_won() {
@@ -48,16 +55,6 @@ task bring_out_cricket {
     play(playback.nudged(chosen, @aim), from: trial_ticks)
   } else {
     play(playback.left_alone(chosen))
-  }
-}
-
-// A nudge goes on the chart at the moment that its trial ends.
-fn run_to(ticks: F64) {
-  was_under_way = @stage.is_under_way()
-  @ticks_played = ticks
-  if was_under_way and @stage is :over(_) and @playing.setting is some(setting) {
-    nudged = @playing.cricket
-    @saved.change(it => it.note(nudged, setting))
   }
 }
 
@@ -76,23 +73,23 @@ fn jump_to(tick: Size) {
 pub fn aim_at(setting: Setting) { @aim = setting }
 
 pub fn skip_to_result() {
-  if not @stage.is_under_way() { return }
-  run_to(F64(trial_ticks))
-  jump_to(trial_ticks)
+  if @stage.is_under_way() { jump_to(trial_ticks) }
 }
 
-// A trial that's cut short still counts. If it wins the hunt, the quiet stands.
+// If the trial that this cuts short has won the hunt, the quiet stands.
 pub fn nudge() {
   cues.start_unless_muted()
   was_won = @current.is_won()
   skip_to_result()
   if @current.is_won() and not was_won { return }
-  play(playback.nudged(@current.cricket, @aim))
+  (nudged, setting) = (@current.cricket, @aim)
+  @is_new_nudge = not @current.tried.has(setting)
+  play(playback.nudged(nudged, setting))
+  @saved.change(it => it.note(nudged, setting))
 }
 
 pub fn choose(breed: Breed) {
   if breed == @current.cricket.breed { return }
-  skip_to_result()
   @saved.change(it => it.choose(breed))
 }
 

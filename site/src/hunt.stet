@@ -55,6 +55,17 @@ pub fn Hunt.note(edit self, setting: Setting) {
   @tried.push(setting)
 }
 
+// The hunt as it looks while a new nudge's trial is still playing. If another nudge has won it,
+// there's nothing left to give away.
+pub fn Hunt.without(self, setting: Setting) -> Hunt {
+  spec is_all_shown = @is_won() and setting != @cricket.quiet_spot()
+  claim result.tried == if is_all_shown { @tried } else { @tried.filter(it => it != setting) }
+  claim identical(result, Hunt { ..self, tried: result.tried })
+
+  if @is_won() and setting != @cricket.quiet_spot() { return self }
+  Hunt { ..self, tried: @tried.filter(it => it != setting) }
+}
+
 pub fn Hunt.peek(edit self) {
   claim @best() == (old self).best()
 

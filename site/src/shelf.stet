@@ -63,8 +63,7 @@ pub fn Shelf.still_chirping(self) -> Breed? {
   @hunts.first_where(it => not it.is_won())?.cricket.breed
 }
 
-// Another tab may have wound the cricket up during the trial, and then the trial says nothing
-// about it.
+// Another tab may just have wound the cricket up, and then the nudge says nothing about it.
 pub fn Shelf.note(edit self, nudged: Cricket, setting: Setting) {
   spec was = (old self).hunt_for(nudged.breed)
   claim @hunt_for(nudged.breed) == if was.cricket == nudged { noted(was, setting) } else { was }
@@ -72,6 +71,18 @@ pub fn Shelf.note(edit self, nudged: Cricket, setting: Setting) {
 
   edit search = @hunts[Int(nudged.breed)]
   if search.cricket == nudged { search.note(setting) }
+}
+
+// The shelf as it looks while a new nudge's trial is still playing.
+pub fn Shelf.without(self, nudged: Cricket, setting: Setting) -> Shelf {
+  spec was = @hunt_for(nudged.breed)
+  claim result.hunt_for(nudged.breed)
+    == if was.cricket == nudged { was.without(setting) } else { was }
+  claim changes_only(nudged.breed, self, result)
+
+  hunts =
+    @hunts.map(search => if search.cricket == nudged { search.without(setting) } else { search })
+  Shelf { ..self, hunts }
 }
 
 pub fn Shelf.wind_up(edit self, breed: Breed, shuffle: Shuffle) {
@@ -86,6 +97,13 @@ pub fn Shelf.peek(edit self, breed: Breed) {
   claim changes_only(breed, old self, self)
 
   @hunts[Int(breed)].peek()
+}
+
+// Saving a nudge as it's made gives away nothing: not its color, a win or a best.
+pub proof fn a_new_nudge_is_kept_back(search: Hunt, setting: Setting) {
+  require not search.tried.has(setting)
+
+  claim noted(search, setting).without(setting) == search
 }
 
 // A claim can't call a method that edits, so these give it each of a hunt's changes as a value.
