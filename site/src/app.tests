@@ -179,6 +179,13 @@ test "the page fits a small phone, before and after a win" {
   expect not tab.overflows_horizontally(css("html, .panel"))
 }
 
+test "a phone shows a cricket's best" {
+  tab = open_game()
+  tab.resize(390, 800)
+  try_nudge(tab, 12, 6)
+  expect tab.is_visible("Best: 1 nudge")
+}
+
 test "the chart stays put while trials come and go" {
   tab = open_game()
   tab.resize(each(900, 1280), 800)
