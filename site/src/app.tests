@@ -186,6 +186,18 @@ test "a phone shows a cricket's best" {
   expect tab.is_visible("Best: 1 nudge")
 }
 
+test "a narrow screen says all that a wide one does" {
+  tab = open_game()
+  try_nudge(tab, 12, each(5, 6))
+  if each(false, true) { tab.click("Peek inside") }
+  tab.resize(1280, 800)
+  wide = tab.screen()
+  for width in [860, 560, 340] {
+    tab.resize(width, 700)
+    expect tab.screen() == wide
+  }
+}
+
 test "the chart stays put while trials come and go" {
   tab = open_game()
   tab.resize(each(900, 1280), 800)
