@@ -199,3 +199,22 @@ for (const { label, beatMs, chirps } of starts) {
     });
   }
 }
+
+// A new trial sheds any lag that the last one built up. Its first sound also has 40 ms to spare
+// beyond the device's buffer, or a chirp that's slow to set up would come apart from its click.
+for (const device of [{ block: 1024 }, { block: 1024, stallMs: 150 }, { block: 8192 }]) {
+  for (const lateMs of [0, 35]) {
+    test(`a second trial has the usual latency, ${lateMs} ms late on ${JSON.stringify(device)}`, async () => {
+      const steps = `async () => {
+        await ear.nudge(7, 6);
+        await ear.wait(450);
+        const pressed = await ear.press("Nudge");
+        await ear.frame(50, ${lateMs});
+        await ear.wait(500);
+        return { drawn: pressed + 50 };
+      }`;
+      const heard = await listen("tin", steps, device);
+      assertBetween(40, heard.metronome[1].start - heard.drawn, 41 + device.block / 48);
+    });
+  }
+}
