@@ -68,7 +68,7 @@ test "the last beat has settled, so repeating it is the same as running on" {
 // The ring is two squares out. Any closer, and neighbors can differ by over half a beat, which
 // leaves no way to tell which way round they went.
 test "the shifts go once round the whole beat on a ring of squares about the spot" {
-  cricket = Cricket { breed: each(Breed.all), swing: each(3..=10), lever: each(0, 9, 10, 15) }
+  cricket = hiding_at(each(Breed.all), each(0..hiding_places))
   spot = cricket.quiet_spot()
   side = [-2, -1, 0, 1]
   ring = side.map(n => (-2, n))

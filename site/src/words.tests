@@ -2,6 +2,7 @@
 import ./beat { all_settings }
 import ./cricket { hiding_at, hiding_places }
 import ./movement
+import ./outcome { shift_of }
 import ./trial { outcome_of }
 
 test "Tin's arrows never lean away from its spot, going the short way round" {
@@ -22,6 +23,25 @@ test "Copper hurries when its swing is small, and Brass dawdles" {
   shrink = hiding_at(:copper, place).quiet_spot().moved(harder: -1)
   expect outcome_of(hiding_at(:copper, place), shrink) is :shifted(-49..=-1)
   expect outcome_of(hiding_at(:brass, place), shrink) is :shifted(1..=49)
+}
+
+test "Jade's color changes fastest next to its spot" {
+  jade = hiding_at(:jade, each(0..hiding_places))
+  spot = jade.quiet_spot()
+  var fastest_nearby = 0, fastest_elsewhere = 0
+  for setting in all_settings() {
+    :shifted(shift) = outcome_of(jade, setting) else continue
+    is_nearby = (setting.timing - spot.timing).floor_mod(20) is 0 | 1 | 19
+      and (setting.strength - spot.strength).abs() <= 1
+
+    for neighbor in [setting.moved(later: 1), setting.moved(harder: 1)] {
+      :shifted(other) = outcome_of(jade, neighbor) else continue
+      edit fastest = if is_nearby { fastest_nearby } else { fastest_elsewhere }
+      fastest = max(fastest, shift_of(other - shift).abs())
+    }
+  }
+
+  expect fastest_nearby > fastest_elsewhere
 }
 
 test "a nudge that leaves Garnet under a third of its swing is close to the spot" {
