@@ -11,6 +11,18 @@ It's written in Stet, whose pages are experimental, and it has been tried only i
     stet prove
     stet release        # writes the site to site/dist
 
+## Open questions
+
+- **Should a refused save be announced?** A new game starts without a word, and the bests are gone.
+  The old text is kept in the browser's storage as "shelf.unread", but the page can't restore it.
+- **Should Mute be remembered?** It lasts until a reload, and then the next nudge makes a sound.
+- **Should the first trial wait for the speaker?** If the audio isn't running by the first frame,
+  the beats that it misses are dropped, and the picture goes on.
+- **Should the picture wait for a slow speaker?** It doesn't allow for a device's delay, as over
+  Bluetooth. The rhythm is right, but the sound comes after the picture.
+- **Is the chart too coarse for Jade, Garnet and Midnight?** Their colors curl so tightly that four
+  squares can seem to wheel round a corner that's a square away from the true spot.
+
 ## How to play
 
 - Click a square to nudge the cricket. A finger aims with one tap and nudges with a second. The
@@ -43,6 +55,7 @@ another tab shows a result without waiting for the trial. A hidden tab pauses.
   cricket is hushed, and a knock at the nudge. A tick is 1% of that breed's own beat.
 - A hunt is won just when a nudge that was tried brought quiet. Until then the chart is given just
   the squares that were tried, and afterward all 240. No nudge counts twice, or after the win.
+- Keeping a new nudge back during its trial leaves the hunt looking just as it did before.
 - A breed's best is its shortest win without a peek, and never gets worse. A peek after the win is
   free.
 - Winding up moves the spot and starts a fresh hunt, but never throws away one that's under way.
@@ -50,24 +63,26 @@ another tab shows a result without waiting for the trial. A hidden tab pauses.
 - Simulating and measuring a trial never panics.
 
 **Where the proofs stop.** They're about plain values. None covers the views, or the code in game,
-cues and speaker, which chooses the hunt to name, keeps time and makes the sound. They take the
-clockwork's equations as written, and don't say that it has settled by the last beat.
+cues and speaker, which names the hunt, saves it, keeps time and makes the sound. They take the
+clockwork's equations as written, so they don't say that a nudge which misses moves the rhythm by
+the right amount. Nor do they say that it has settled by the last beat, which repeats from then on.
 
 **Only tested:**
 
 - In all 230,400 trials, the rhythm has settled by the last beat, and each shift is within 3% of a
   beat of this oscillator's exact solution.
-- The shifts go once round the wheel on a ring about the spot.
-- The hints for Tin, Copper, Brass and Garnet are true of every spot.
+- The shifts go once round the wheel on a ring two squares out from every spot.
+- The hints for Tin, Copper, Brass, Jade and Garnet are true of every spot.
 - The page paints each square with its shift's color, and all 100 colors stay distinct on a screen.
 - The tape, the dial and the words agree with the chart. So do the times that are sent to the
   speaker, in one trial of each breed.
 - The sound itself. test/sound.mjs renders the built page's Web Audio in Chromium, and finds Tin's
   and Garnet's beats in the samples, within 1 ms of their times. It also checks pitch, clipping,
-  muting and the final quiet. It steps the clocks itself, so it can't show a real device's delays.
-- The controls act on the cricket that's out, and a trial that's cut short counts. A plain model
+  muting and the final quiet. It steps the clocks itself, with audio buffers of up to 170 ms and
+  frames of up to 200 ms. A frame of over 250 ms pauses the rhythm, as a hidden tab does.
+- The controls act on the cricket that's out, and each nudge is saved as it's made. A plain model
   checks that for all six crickets, in two tabs, through reloads.
-- Spots are hidden at random, saving works, and the page fits a phone.
+- Spots are hidden at random, saving works, and the page fits a phone and says as much there.
 
 **Checked as it runs:** a save is refused, and a new game starts, unless it has one hunt for each
 breed, every setting is a whole step on the chart, and no nudge is repeated or follows the win.
