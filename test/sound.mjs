@@ -204,7 +204,7 @@ for (const { label, beatMs, chirps } of starts) {
 // beyond the device's buffer, or a chirp that's slow to set up would come apart from its click.
 for (const device of [{ block: 1024 }, { block: 1024, stallMs: 150 }, { block: 8192 }]) {
   for (const lateMs of [0, 35]) {
-    test(`a second trial has the usual latency, ${lateMs} ms late on ${JSON.stringify(device)}`, async () => {
+    test(`a second trial is in time with ${JSON.stringify({ ...device, lateMs })}`, async () => {
       const steps = `async () => {
         await ear.nudge(7, 6);
         await ear.wait(450);
