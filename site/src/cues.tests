@@ -1,7 +1,7 @@
-import test_tabs { wait }
+import test_tabs { open_tab, wait }
 import ./cricket { Breed }
 import ./score { Sound }
-import ./player { Earplugs, choose, open_game, start_nudge, text_of }
+import ./player { Earplugs, choose, is_heard, open_game, start_nudge, text_of }
 
 with test_tabs, Speaker = Earplugs {}
 
@@ -79,4 +79,65 @@ test "the page is silent until it's asked, and a nudge doesn't unmute it" {
   start_nudge(tab, 7, 6)
   wait(2s)
   expect Speaker.play.calls.size == played
+}
+
+test "Mute lasts through a reload, and holds in a new tab" {
+  tab = open_game()
+  start_nudge(tab, 7, 6)
+  expect is_heard()
+  tab.click("Mute")
+  played = Speaker.play.calls.size
+  tab.reload()
+  start_nudge(tab, 11, 6)
+  wait(7s)
+  expect text_of(tab, "#verdict") == "23% behind" and text_of(tab, "#count") == "2 nudges"
+  start_nudge(open_tab("/"), 3, 1)
+  wait(2s)
+  expect Speaker.play.calls.size == played
+}
+
+test "a newcomer can mute before anything has sounded" {
+  tab = open_tab("/")
+  wait(1s)
+  tab.click("Mute")
+  start_nudge(tab, 7, 6)
+  wait(7s)
+  expect Speaker.play.calls.is_empty() and text_of(tab, "#count") == "1 nudge"
+}
+
+test "a newcomer can listen without nudging" {
+  tab = open_tab("/")
+  tab.click("Turn sound on")
+  wait(3200ms)
+  clicks = times_of(sound => sound is :click)
+  expect clicks.size >= 4 and times_of(sound => sound is :chirp(_, _)) == clicks
+  expect text_of(tab, "#count") == "0 nudges"
+}
+
+test "another tab's Mute silences a trial, and its sound is back only with the next nudge" {
+  (first, second) = (open_game(), open_tab("/"))
+  start_nudge(first, 7, 6)
+  expect is_heard()
+  canceled = Speaker.cancel.calls.size
+  second.click("Mute")
+  played = Speaker.play.calls.size
+  wait(7s)
+  expect Speaker.cancel.calls.size > canceled and Speaker.play.calls.size == played
+  expect text_of(first, "#verdict") == "13% behind"
+  second.click("Turn sound on")
+  expect is_heard()
+  second.close()
+  expect not is_heard()
+  start_nudge(first, 11, 6)
+  expect is_heard()
+}
+
+test "Mute works in its own tab when nothing can be saved" {
+  tab = open_game()
+  tab.set_storage_full(true)
+  start_nudge(tab, 7, 6)
+  expect is_heard()
+  tab.click("Mute")
+  start_nudge(tab, 11, 6)
+  expect not is_heard()
 }

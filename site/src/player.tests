@@ -1,6 +1,6 @@
 // Steps and questions that the page tests share.
 import json
-import test_tabs { BrowserTab, css, open_blank_tab }
+import test_tabs { BrowserTab, css, open_blank_tab, wait }
 import ./beat { Setting }
 import ./cricket { Breed }
 import ./score { Sound }
@@ -13,6 +13,13 @@ pub Earplugs is Speaker {
   fn wake(self) {}
   fn play(self, _sound: Sound, _at_ms: F64) {}
   fn cancel(self) {}
+}
+
+// Whether any tab makes a sound in the next second, which is longer than any cricket's beat.
+pub fn is_heard() -> Bool {
+  played = Speaker.play.calls.size
+  wait(1s)
+  Speaker.play.calls.size > played
 }
 
 fn saved_hunt(breed: Str, swing: Int, lever: Int) -> Text {
