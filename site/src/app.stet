@@ -14,6 +14,9 @@ import ./works { Works }
 
 with Speaker = WebAudio {}
 
+// Nothing can play a sound without going by the check of Mute.
+claim never uses Speaker.play except [cues.send]
+
 view Page() {
   <main class="dark">
     <header>

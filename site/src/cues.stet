@@ -6,6 +6,8 @@ import ./speaker { Speaker }
 
 pub const lookahead_ms = 250.0
 
+const mute_key = "muted"
+
 type Switch = untouched | on | off
 
 var switch = Switch.untouched
@@ -30,6 +32,9 @@ pub fn jump_to(tick: Size) {
 }
 
 pub fn send(playback: Playback, ticks_played: F64, now_ms: F64) {
+  // No sound is sent unless the mute that the tabs share has just been looked for, and isn't there.
+  claim before Speaker.play(_, _) { last Storage.get(area: :local, key: mute_key) returned none }
+
   loop {
     due_in_ms = (F64(@next_tick) - ticks_played) * playback.tick_ms()
     if due_in_ms > lookahead_ms { return }
