@@ -15,7 +15,6 @@ It's written in Stet, whose pages are experimental, and it has been tried only i
 
 - **Should a refused save be announced?** A new game starts without a word, and the bests are gone.
   The old text is kept in the browser's storage as "shelf.unread", but the page can't restore it.
-- **Should Mute be remembered?** It lasts until a reload, and then the next nudge makes a sound.
 - **Should the first trial wait for the speaker?** If the audio isn't running by the first frame,
   the beats that it misses are dropped, and the picture goes on.
 - **Should the picture wait for a slow speaker?** It doesn't allow for a device's delay, as over
@@ -28,7 +27,11 @@ It's written in Stet, whose pages are experimental, and it has been tried only i
 - Click a square to nudge the cricket. A finger aims with one tap and nudges with a second. The
   sliders work too, and so do the arrow keys and Enter on the chart.
 - Listen for eight beats, or skip to the result. The square's color and its arrow both give the
-  shift. The sound starts with your first nudge, unless you've muted it.
+  shift.
+- The page opens silent. The sound starts with your first nudge, or with **Turn sound on**.
+- **Mute** silences every tab, and lasts through reloads until you turn the sound on. That starts
+  the sound in just that tab, and the others start at their next nudge. If the browser can't save
+  the mute, it holds in its own tab until a reload.
 - There are six crickets, and each curls its colors more tightly than the last. Once one is hushed,
   its whole chart fills in, and **Wind it up** hides its spot somewhere else.
 - **Peek inside** shows why it works, and makes the spot easy to find. That hunt then sets no best.

@@ -14,7 +14,8 @@ after(() => browser.close());
 function listen(chosen, steps, device = {}) {
   const breeds = ["tin", "copper", "brass", "jade", "garnet", "midnight"];
   const hunts = breeds.map((breed) => ({ cricket: { breed, swing: 6, lever: 2 }, tried: [] }));
-  const save = `localStorage.setItem("shelf", '${JSON.stringify({ chosen, hunts })}');`;
+  const shelf = JSON.stringify({ chosen, hunts });
+  const save = `localStorage.clear(); localStorage.setItem("shelf", '${shelf}');`;
   const result = `(${steps})().then(async (marks) => ({ ...marks, ...(await ear.heard()) }))`;
   return browser.run(`${save}${earSource}Object.assign(ear, ${JSON.stringify(device)});`, result);
 }
@@ -103,6 +104,20 @@ test("Mute drops a beat that was already sent, and the sound comes back in time"
   const zero = heard.metronome[0].start;
   assertTimes(heard.metronome, zero, [0, 800, 1600, 4000, 4800]);
   assertTimes(heard.cricket, zero, [0, 800, 1080, 1704, 4104, 4904]);
+});
+
+test("another tab's Mute drops a beat that was already sent, with no frame to help", async () => {
+  const heard = await listen("tin", async () => {
+    await ear.nudge(7, 6);
+    await ear.wait(2300);
+    localStorage.setItem("muted", "yes");
+    dispatchEvent(new StorageEvent("storage", { key: "muted", storageArea: localStorage }));
+    await ear.settle();
+    await ear.frame(1300);
+  });
+  const zero = heard.metronome[0].start;
+  assertTimes(heard.metronome, zero, [0, 800, 1600]);
+  assertTimes(heard.cricket, zero, [0, 800, 1080, 1704]);
 });
 
 test("a speaker that's slow to wake doesn't play the beats that it missed", async () => {

@@ -10,6 +10,7 @@ main {
 }
 
 header { display: flex; gap: 1rem; align-items: center; justify-content: space-between; }
+.sound { display: flex; flex: none; gap: 0.5rem; justify-content: end; }
 h1 { font-size: clamp(1.4rem, 4vw, 2rem); font-weight: 500; color: var(--brass); }
 h2 { font: 500 1.4rem var(--font-heading); }
 footer { max-width: 44rem; margin-inline: auto; font-size: 0.8rem; text-align: center; }
@@ -24,6 +25,15 @@ footer { max-width: 44rem; margin-inline: auto; font-size: 0.8rem; text-align: c
 
 @media (max-width: 860px) {
   main { max-width: 40rem; gap: 0.6rem; padding-inline: 0.6rem; }
+
+  /* Room is kept for both sound buttons, so that the chart doesn't move when one goes. */
+  header { display: grid; grid-template-columns: minmax(0, 1fr) 11.5rem; gap: 0 0.4rem; }
+  hgroup { display: contents; }
+  h1 { grid-column: 1 / -1; }
+  hgroup p { font-size: 0.75rem; line-height: 1.25; }
+  .sound { gap: 0.3rem; }
+  .sound button { min-height: 2.25rem; padding: 0 0.5rem; font-size: 0.8rem; white-space: nowrap; }
+
   .bench { grid-template: none / minmax(0, 1fr); gap: 0.6rem; }
   .search { padding: 0.75rem; }
 }

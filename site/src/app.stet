@@ -24,7 +24,7 @@ view Page() {
         <h1>"Hush the Clockwork Cricket"</h1>
         <p>"It shrugs off every nudge but one. Follow the colors to find it."</p>
       </hgroup>
-      <SoundButton/>
+      <SoundButtons/>
     </header>
     <Picker/>
     <tabs.Panel id="crickets" class="bench">
@@ -39,13 +39,20 @@ view Page() {
   </main>
 }
 
-view SoundButton() {
-  live label = if cues.is_on { "Mute" } else { "Turn sound on" }
+view SoundButtons() {
+  // This button goes when it's pressed, so the other takes the focus.
+  fn mute_in_advance() {
+    cues.mute()
+    Window.focus("sound")
+  }
 
-  <button aria-label={@label} on.click={cues.toggle()}>
-    <Icon name={if cues.is_on { icons.volume_2 } else { icons.volume_x }}/>
-    <span class="wide-only">{@label}</span>
-  </button>
+  <div class="sound">
+    if cues.is_ready { <button on.click={mute_in_advance()}>"Mute"</button> }
+    <button id="sound" on.click={if cues.is_on { cues.mute() } else { cues.turn_on() }}>
+      <Icon name={if cues.is_on { icons.volume_2 } else { icons.volume_x }}/>
+      if cues.is_on { "Mute" } else { "Turn sound on" }
+    </button>
+  </div>
 }
 
 view Windowsill() {

@@ -141,3 +141,28 @@ test "Mute works in its own tab when nothing can be saved" {
   start_nudge(tab, 11, 6)
   expect not is_heard()
 }
+
+test "a tab that wasn't told of another's Mute falls silent all the same" {
+  tab = open_game()
+  start_nudge(tab, 7, 6)
+  expect is_heard()
+  tab.store(:local, mute_key, "yes", is_heard: false)
+  expect not is_heard() and not tab.is_visible("Mute")
+}
+
+test "a hidden tab stays silent if it was muted and unmuted meanwhile" {
+  (first, second) = (open_game(), open_tab("/"))
+  start_nudge(first, 7, 6)
+  first.hide()
+  second.click("Mute")
+  second.click("Turn sound on")
+  second.close()
+  first.show()
+  expect not is_heard()
+}
+
+test "the keyboard keeps its place when a newcomer mutes" {
+  tab = open_tab("/")
+  tab.press_in("Mute", "enter")
+  expect tab.is_focused("Turn sound on")
+}

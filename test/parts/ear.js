@@ -88,6 +88,8 @@
     wakingMs: 0,
     stallMs: 0,
 
+    settle,
+
     // A busy page runs a frame `lateMs` after the time that it's stamped with.
     async frame(ms, lateMs = 0) {
       now += ms;
