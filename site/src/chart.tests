@@ -1,6 +1,6 @@
 import test_tabs { BrowserTab, css, wait }
 import ./cricket { Cricket }
-import ./player { choose, middle_of, open_game, text_of, tile, try_nudge }
+import ./player { choose, middle_of, open_game, tap_square, text_of, tile, try_nudge }
 import ./trial
 import ./wheel
 
@@ -11,12 +11,6 @@ fn click_square(tab: BrowserTab, timing: Int, strength: Int) {
   tab.point_at(css("#chart"), x, y)
   tab.pointer_down()
   tab.pointer_up()
-}
-
-fn tap_square(tab: BrowserTab, timing: Int, strength: Int) {
-  (x, y) = middle_of(timing, strength)
-  tab.finger_down(css("#chart"), x, y)
-  tab.finger_up()
 }
 
 test "each nudge colors its own square, and turns that square's hand" {

@@ -27,7 +27,7 @@ fn saved_hunt(breed: Str, swing: Int, lever: Int) -> Text {
 }
 
 // The tin cricket has its quiet spot at timing 12, which is 60%, and strength 6.
-pub fn open_game() -> BrowserTab {
+pub fn open_game(has_touch_screen: Bool = false) -> BrowserTab {
   hunts = [
     saved_hunt("tin", 6, 2),
     saved_hunt("copper", 3, 10),
@@ -38,6 +38,7 @@ pub fn open_game() -> BrowserTab {
   ]
 
   tab = open_blank_tab()
+  if has_touch_screen { tab.add_touch_screen() }
   tab.store(:local, "shelf", `{"chosen":"tin","hunts":[` + hunts.join(",") + `]}`)
   tab.visit("/")
   tab
@@ -66,6 +67,12 @@ pub fn try_nudge(tab: BrowserTab, timing: Int, strength: Int) {
 
 pub fn middle_of(timing: Int, strength: Int) -> (F64, F64) {
   (F64(68 + 32 * timing), F64(406 - 32 * strength))
+}
+
+pub fn tap_square(tab: BrowserTab, timing: Int, strength: Int) {
+  (x, y) = middle_of(timing, strength)
+  tab.finger_down(css("#chart"), x, y)
+  tab.finger_up()
 }
 
 // The colored square for a setting, or a part of it.
