@@ -1,6 +1,7 @@
 // What a phone shows at once, and what stays where it is.
-import test_tabs { BrowserTab, css, wait }
-import ./player { Earplugs, open_game, tap_square, text_of }
+import test_tabs { BoundingBox, BrowserTab, css, wait }
+import ./cricket { Breed }
+import ./player { Earplugs, open_game, saved_spot, tap_square, text_of }
 import ./speaker { Speaker }
 
 with test_tabs, Speaker = Earplugs {}
@@ -45,4 +46,65 @@ test "a phone shows the trial, its verdict and the way on, with no scrolling bet
   }
 
   expect tab.is_visible("Next cricket")
+}
+
+fn expect_nothing_covered(tab: BrowserTab) {
+  others = "h1, hgroup p, .sound button, nav, #detail, .heading, .controls, footer"
+  boxes = tab.bounding_boxes(css("{essentials}, {others}"))
+  for i, box in boxes { expect not boxes[..i].any(earlier => earlier.overlaps(box)) }
+  expect not tab.overflows_horizontally(css("html, header, .sound, .panel"))
+}
+
+fn place_on_page(tab: BrowserTab, selector: Str) -> BoundingBox {
+  box = tab.bounding_box(css(selector))
+  BoundingBox { ..box, y: box.y - tab.bounding_box(css("main")).y }
+}
+
+// Plays a cricket through each kind of verdict, and calls `look` whenever the words have changed.
+// It fires the buttons' events, since a click would scroll a button into view.
+fn play_through(tab: BrowserTab, breed: Breed, look: fn()) {
+  spot = saved_spot(tab, breed)
+  look()
+  for strength in [spot.strength + 1, spot.strength - 1, spot.strength] {
+    for _ in 0..2 { tap_square(tab, spot.timing, strength) }
+    look()
+    wait(2s)
+    look()
+    tab.fire_event("Skip to the result", "click")
+    look()
+  }
+
+  expect text_of(tab, "#verdict") == "Quiet, at last."
+  for label in ["Mute", "Wind it up"] {
+    tab.fire_event(label, "click")
+    look()
+  }
+}
+
+test "a phone keeps the essentials in view and the chart still, whatever a cricket does" {
+  set_time_limit(120s)
+  (breed, height) = (each(Breed.all), each(800, 664))
+  tab = open_phone(height, has_touch_screen: true)
+  chart = tab.bounding_box(css("#chart"))
+  tab.fire_event(css("[role=tab]", showing: breed.title), "click")
+  play_through(tab, breed, () => {
+    expect_in_view(tab, height)
+    expect tab.bounding_box(css("#chart")) == chart
+  })
+}
+
+test "on any narrow screen, the chart fills the width and stays put, and nothing is covered" {
+  set_time_limit(120s)
+  width = each(320, 390, 560, 860)
+  tab = open_game(has_touch_screen: each(true, false))
+  tab.set_frame_rate(4)
+  tab.resize(width, 800)
+  chart = place_on_page(tab, "#chart")
+
+  // The page is at most 640 px wide, and its margins may take 45.2 of those.
+  expect chart.width >= F64(min(width, 640)) - 45.2
+  play_through(tab, :tin, () => {
+    expect_nothing_covered(tab)
+    expect place_on_page(tab, "#chart") == chart
+  })
 }
