@@ -40,6 +40,10 @@ A square counts once, however often you try it. It counts from the moment that y
 you cut its trial short or reload. Progress is saved in the browser, and its tabs share it, so
 another tab shows a result without waiting for the trial. A hidden tab pauses.
 
+At 860 px or less, the result sits right under the chart, and the count, the hint and the sliders
+come after it. So a phone of 390 by 800 shows the cricket, the tape, the chart, the color wheel, the
+verdict and its button without scrolling, and one of 390 by 664 shows them from one scroll position.
+
 ## The rules
 
 **Proved,** for every cricket and every setting:

@@ -24,16 +24,21 @@ footer { max-width: 44rem; margin-inline: auto; font-size: 0.8rem; text-align: c
 .heading .row { min-height: 2rem; }
 
 @media (max-width: 860px) {
-  main { max-width: 40rem; gap: 0.6rem; padding-inline: 0.6rem; }
+  main { max-width: 40rem; gap: 0.4rem; padding: 0.4rem 0.6rem 1rem; }
 
   /* Room is kept for both sound buttons, so that the chart doesn't move when one goes. */
   header { display: grid; grid-template-columns: minmax(0, 1fr) 11.5rem; gap: 0 0.4rem; }
   hgroup { display: contents; }
-  h1 { grid-column: 1 / -1; }
+  h1 { grid-column: 1 / -1; line-height: 1.15; }
   hgroup p { font-size: 0.75rem; line-height: 1.25; }
   .sound { gap: 0.3rem; }
   .sound button { min-height: 2.25rem; padding: 0 0.5rem; font-size: 0.8rem; white-space: nowrap; }
 
-  .bench { grid-template: none / minmax(0, 1fr); gap: 0.6rem; }
-  .search { padding: 0.75rem; }
+  /* The scene, the chart and the result have to fit a phone together. So the chart comes first in
+     its panel, which leaves a row under it for the result, and the heading and sliders follow. */
+  .bench { grid-template: repeat(5, auto) / minmax(0, 1fr); gap: 0.4rem; }
+  .search { grid-area: 2 / 1 / -1; grid-template-rows: subgrid; gap: 0.4rem; padding: 0.25rem 0.75rem 0.75rem; }
+  .result { grid-area: 3 / 1; margin-inline: 0.75rem; border-width: 0 0 1px; border-radius: 0; background: none; }
+  .heading { grid-row: 3; }
+  .search :global(.controls) { grid-row: 4; }
 }

@@ -30,7 +30,7 @@ view Page() {
     <tabs.Panel id="crickets" class="bench">
       <Windowsill/>
       <Search/>
-      <section class="panel" aria-label="The result"><Reading/></section>
+      <section class="panel result" aria-label="The result"><Reading/></section>
     </tabs.Panel>
     <footer class="muted">
       "Living clocks have quiet spots too. Around 1970, Arthur Winfree stopped the daily rhythm "

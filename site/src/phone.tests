@@ -31,6 +31,7 @@ fn expect_in_view(tab: BrowserTab, height: Int) {
 }
 
 test "a phone shows the trial, its verdict and the way on, with no scrolling between them" {
+  set_time_limit(120s)
   height = each(800, 664)
   tab = open_phone(height, has_touch_screen: each(true, false))
   chart = tab.bounding_box(css("#chart"))

@@ -38,9 +38,10 @@ small { color: var(--muted-foreground); font-weight: 400; }
 
 @media (max-width: 860px) {
   nav :global([role=tablist]) { gap: 0.2rem; }
-  nav :global([role=tab]) { flex-direction: column; gap: 0.15rem; padding: 0.3rem 0; font-size: 0.7rem; }
+  nav :global([role=tab]) { flex-direction: column; gap: 0.15rem; padding: 0.2rem 0; font-size: 0.7rem; }
+  .token { width: 1.5rem; height: 1.5rem; }
   .name { text-align: center; white-space: normal; }
 
   /* A best may take two lines, and room is kept for both so that a win doesn't move the chart. */
-  small { min-height: 2lh; font-size: 0.65rem; }
+  small { min-height: 2lh; font-size: 0.65rem; line-height: 0.8125rem; }
 }
