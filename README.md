@@ -13,8 +13,6 @@ It's written in Stet, whose pages are experimental, and it has been tried only i
 
 ## Open questions
 
-- **Should a refused save be announced?** A new game starts without a word, and the bests are gone.
-  The old text is kept in the browser's storage as "shelf.unread", but the page can't restore it.
 - **Should the first trial wait for the speaker?** If the audio isn't running by the first frame,
   the beats that it misses are dropped, and the picture goes on.
 - **Should the picture wait for a slow speaker?** It doesn't allow for a device's delay, as over
@@ -39,6 +37,11 @@ It's written in Stet, whose pages are experimental, and it has been tried only i
 A square counts once, however often you try it. It counts from the moment that you pick it, even if
 you cut its trial short or reload. Progress is saved in the browser, and its tabs share it, so
 another tab shows a result without waiting for the trial. A hidden tab pauses.
+
+If the save can't be read, a new game begins, and a notice says so until it's dismissed or the page
+is reloaded. A tab that's already open shows the same notice, but begins the new save from the hunts
+that it has. The next save keeps the old text in the browser's storage as "shelf.unread", though the
+page can't restore it.
 
 At 860 px or less, the result sits right under the chart, and the count, the hint and the sliders
 come after it. So a phone of 390 by 800 shows the cricket, the tape, the chart, the color wheel, the
@@ -109,4 +112,5 @@ script that listens is in test/.
 
 The page uses Stet's look, icons and tabs. It leaves out shortcuts, since its only keys belong to
 the focused chart, and tooltips, since each square's SVG title is already both its tip and its name
-for a screen reader.
+for a screen reader. The notice of a lost save isn't one of its toasts, since a toast that stayed
+would cover the verdict and its button on a phone.

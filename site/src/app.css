@@ -7,12 +7,15 @@ main {
   max-width: clamp(62rem, 168dvh, 92rem);
   margin-inline: auto;
   padding: 1rem 1.5rem;
+  outline: none;
 }
 
 header { display: flex; gap: 1rem; align-items: center; justify-content: space-between; }
 .sound { display: flex; flex: none; gap: 0.5rem; justify-content: end; }
 h1 { font-size: clamp(1.4rem, 4vw, 2rem); font-weight: 500; color: var(--brass); }
 h2 { font: 500 1.4rem var(--font-heading); }
+.alert { display: flex; gap: 1rem; align-items: center; justify-content: space-between; scroll-margin: 1rem; }
+.alert button { flex: none; }
 footer { max-width: 44rem; margin-inline: auto; font-size: 0.8rem; text-align: center; }
 
 .bench { display: grid; grid-template: auto 1fr / minmax(0, 5fr) minmax(0, 7fr); gap: 0.9rem; margin: 0; padding: 0; }

@@ -17,8 +17,11 @@ with Speaker = WebAudio {}
 // Nothing can play a sound without going by the check of Mute.
 claim never uses Speaker.play except [cues.send]
 
+// Nothing can replace the saved game without first checking that it can be read.
+claim never uses Storage.set except [game.save, cues.mute, cues.turn_on]
+
 view Page() {
-  <main class="dark">
+  <main class="dark" tabindex="-1">
     <header>
       <hgroup>
         <h1>"Hush the Clockwork Cricket"</h1>
@@ -26,6 +29,7 @@ view Page() {
       </hgroup>
       <SoundButtons/>
     </header>
+    if game.is_loss_shown { <LostSave/> }
     <Picker/>
     <tabs.Panel id="crickets" class="bench">
       <Windowsill/>
@@ -52,6 +56,13 @@ view SoundButtons() {
       <Icon name={if cues.is_on { icons.volume_2 } else { icons.volume_x }}/>
       if cues.is_on { "Mute" } else { "Turn sound on" }
     </button>
+  </div>
+}
+
+view LostSave() {
+  <div id="lost-save" class="alert warning" on.mount={Window.scroll_into_view("lost-save")}>
+    <p role="alert">"Your saved game couldn't be read, so a new one has begun."</p>
+    <button class="small" on.click={game.dismiss_loss()}>"Dismiss"</button>
   </div>
 }
 

@@ -9,6 +9,11 @@ import ./trial { trial_ticks }
 
 var first_shelf = Shelf(Random.below(1_000_000_000))
 live saved = storage.slot("shelf", @first_shelf)
+live other_tabs = storage.watch("shelf", on.outside_change: check_save())
+
+// The saved text, while it can't be read. It's announced once, and again only if it changes.
+var unreadable_text: Text? = none
+pub var is_loss_shown = false
 
 // A nudge is saved as it's made, but a new one goes on this tab's chart only when its trial ends.
 pub live progress = if @is_new_nudge
@@ -58,6 +63,29 @@ task bring_out_cricket {
   }
 }
 
+// A screen reader may miss a notice that comes before the first frame. A reload would also scroll
+// away from it, in going back to where the page was.
+task check_first_save {
+  _ = await Window.next_frame()
+  check_save()
+}
+
+fn check_save() {
+  @saved.read_again()
+  text = if @saved.is_unreadable { Storage.get(:local, "shelf") } else { none }
+  if text is not none and text != @unreadable_text { @is_loss_shown = true }
+  @unreadable_text = text
+}
+
+// This tab may not have been told of damage, which the change would replace without a word.
+fn save(make_change: pure fn(edit Shelf)) {
+  check_save()
+  @saved.change(make_change)
+  if not @saved.is_unreadable { @unreadable_text = none }
+}
+
+pub fn dismiss_loss() { @is_loss_shown = false }
+
 fn play(take next: Playback, from: Size = 0) {
   @playing = next
   jump_to(from)
@@ -85,22 +113,22 @@ pub fn nudge() {
   (nudged, setting) = (@current.cricket, @aim)
   @is_new_nudge = not @current.tried.has(setting)
   play(playback.nudged(nudged, setting))
-  @saved.change(it => it.note(nudged, setting))
+  save(it => it.note(nudged, setting))
 }
 
 pub fn choose(breed: Breed) {
   if breed == @current.cricket.breed { return }
-  @saved.change(it => it.choose(breed))
+  save(it => it.choose(breed))
 }
 
 pub fn wind_up() {
   breed = @current.cricket.breed
   shuffle = 1 + Random.below(hiding_places - 1)
-  @saved.change(it => it.wind_up(breed, shuffle))
+  save(it => it.wind_up(breed, shuffle))
 }
 
 pub fn toggle_peek() {
   @is_peeking = not @is_peeking
   breed = @current.cricket.breed
-  if @is_peeking { @saved.change(it => it.peek(breed)) }
+  if @is_peeking { save(it => it.peek(breed)) }
 }
