@@ -161,6 +161,23 @@ test "a hidden tab stays silent if it was muted and unmuted meanwhile" {
   expect not is_heard()
 }
 
+test "a frozen tab stays silent if it was muted and unmuted meanwhile" {
+  (frozen, elsewhere) = (open_game(), open_tab("/", browser: "other"))
+  start_nudge(frozen, 7, 6)
+  elsewhere.click("Mute")
+  elsewhere.click("Turn sound on")
+  elsewhere.hide()
+
+  // It wakes to find what another tab's two presses have left in storage.
+  for key in elsewhere.stored_keys(:local) {
+    frozen.store(:local, key, elsewhere.stored(:local, key), is_heard: false)
+  }
+
+  expect not is_heard()
+  start_nudge(frozen, 11, 6)
+  expect is_heard()
+}
+
 test "the keyboard keeps its place when a newcomer mutes" {
   tab = open_tab("/")
   tab.press_in("Mute", "enter")
