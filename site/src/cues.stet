@@ -11,22 +11,30 @@ pub const lookahead_ms = 250.0
 // damage, and lifting the mute needs no room.
 const mute_key = "muted"
 
+// The time of the latest mute stays after it's lifted, for a tab that was frozen through both.
+const last_mute_key = "last-mute"
+
 // A tab that's `ready` starts its sound at the next nudge. One is `muted_here` if its mute couldn't
 // be saved.
-type Switch = ready | on | muted | muted_here
+type Switch = ready | on(last_mute: Text?) | muted | muted_here
 
 var switch = if is_mute_saved() { Switch.muted } else { Switch.ready }
 var next_tick: Size = 0
 
 live other_tabs = storage.watch(mute_key, on.outside_change: follow_saved_mute())
 
-pub live is_on = @switch == :on
+pub live is_on = @switch is :on(_)
 pub live is_ready = @switch == :ready
 
 fn is_mute_saved() -> Bool { Storage.get(:local, mute_key) is not none }
 
 // Returns whether this tab is still to be heard.
 fn follow_saved_mute() -> ignorable Bool {
+  if @switch is :on(last_mute) and last_mute != Storage.get(:local, last_mute_key) {
+    Speaker.cancel()
+    @switch = :ready
+  }
+
   if is_mute_saved() {
     if @is_on { Speaker.cancel() }
     @switch = :muted
@@ -40,6 +48,7 @@ fn follow_saved_mute() -> ignorable Bool {
 pub fn mute() {
   Speaker.cancel()
   @switch = if Storage.set(:local, mute_key, "yes") { :muted } else { :muted_here }
+  if @switch == :muted { _ = Storage.set(:local, last_mute_key, "{Clock.now()}") }
 }
 
 pub fn turn_on() {
@@ -48,11 +57,11 @@ pub fn turn_on() {
 }
 
 pub fn start_unless_muted() {
-  if @switch is :ready | :on { start() }
+  if @is_ready or @is_on { start() }
 }
 
 fn start() {
-  @switch = :on
+  @switch = :on(Storage.get(:local, last_mute_key))
   Speaker.wake()
 }
 
