@@ -60,8 +60,7 @@ test("a trial's first beat is in time, though the frame after the nudge is slow"
     await ear.nudge(7, 6);
     await ear.frame(200);
     await ear.wait(2000);
-    const [tick] = document.querySelector(".countdown").getAttribute("stroke-dasharray").split(" ");
-    return { pictureZero: performance.now() - 8 * tick };
+    return { pictureZero: ear.pictureZero() };
   });
   const zero = heard.metronome[0].start;
   assertBetween(0, zero - heard.pictureZero, 80);
@@ -148,6 +147,35 @@ test("the sound carries on with the picture after the device has slept", async (
   assertTimes(heard.metronome.slice(3), zero, beats(0, 2, 800));
   assertTimes(heard.cricket.slice(4), zero, beats(0, 2, 800, 104));
 });
+
+// However long the audio clock stands still, what's sent afterward is within half a second of the
+// picture, beyond the usual latency of the device's buffer and 40 ms.
+for (const block of [128, 8192]) {
+  for (const stalledMs of [300, 480, 560, 720, 1100, 2000]) {
+    test(`the sound keeps up after a stall with ${JSON.stringify({ block, stalledMs })}`, async () => {
+      const steps = `async () => {
+        await ear.nudge(7, 6);
+        await ear.wait(2000);
+        const pictureZero = ear.pictureZero();
+        const resumed = await ear.stall(${stalledMs});
+        ear.ignoreSent();
+        await ear.wait(5000);
+        return { pictureZero, resumed };
+      }`;
+      const heard = await listen("tin", steps, { block });
+      const latest = 500 + block / 48 + 40;
+      for (const [bursts, gapMs] of [[heard.metronome, 0], [heard.cricket, 104]]) {
+        // A sound is sent 250 ms before its place in the picture.
+        const places = beats(2, 12, 800, heard.pictureZero + gapMs).filter(
+          (place) => place - 250 > heard.resumed && place + latest < heard.resumed + 5000,
+        );
+        const starts = bursts.map((burst) => burst.start).filter((start) => start > heard.resumed);
+        assert.ok(places.length >= 4 && starts.length >= places.length, `heard only ${starts}`);
+        places.forEach((place, i) => assertBetween(0, starts[i] - place, latest));
+      }
+    });
+  }
+}
 
 test("the hardest nudge, right on a click and a chirp, doesn't clip", async () => {
   const heard = await listen("jade", async () => {

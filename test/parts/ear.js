@@ -12,6 +12,7 @@
   let rendered = 0;
   let frameCallbacks = [];
   let frames = 0;
+  const sent = [];
 
   performance.now = () => now;
   window.requestAnimationFrame = (callback) => frameCallbacks.push(callback);
@@ -28,6 +29,14 @@
     }
     async resume() {
       audioStart ??= now + ear.wakingMs + ear.stallMs;
+    }
+  };
+
+  // Each sound has a panner of its own.
+  window.StereoPannerNode = class extends StereoPannerNode {
+    constructor(...settings) {
+      super(...settings);
+      sent.push(this);
     }
   };
 
@@ -109,6 +118,27 @@
       now += ms;
       audioStart += ms;
       return now;
+    },
+
+    // The audio clock stands still while the frames go on.
+    async stall(ms) {
+      for (const end = now + ms; now < end; ) {
+        const step = Math.min(16, end - now);
+        audioStart += step;
+        await ear.frame(step);
+      }
+      return now;
+    },
+
+    // Leaves all that has been sent so far out of the rest of the recording.
+    ignoreSent() {
+      for (const panner of sent.splice(0)) panner.disconnect();
+    },
+
+    // When Tin's trial began, going by the picture.
+    pictureZero() {
+      const [tick] = document.querySelector(".countdown").getAttribute("stroke-dasharray").split(" ");
+      return now - 8 * tick;
     },
 
     async press(label) {
