@@ -11,14 +11,14 @@ It's written in Stet, whose pages are experimental, and it has been tried only i
     stet prove
     stet release        # writes the site to site/dist
 
-## Open questions
+## Limits
 
-- **Should the first trial wait for the speaker?** If the audio isn't running by the first frame,
-  the beats that it misses are dropped, and the picture goes on.
-- **Should the picture wait for a slow speaker?** It doesn't allow for a device's delay, as over
-  Bluetooth. The rhythm is right, but the sound comes after the picture.
-- **Is the chart too coarse for Jade, Garnet and Midnight?** Their colors curl so tightly that four
-  squares can seem to wheel round a corner that's a square away from the true spot.
+- **A trial doesn't wait for a slow speaker.** If the audio isn't running by the first frame, the
+  beats that it misses are dropped, and the picture goes on.
+- **The picture doesn't allow for Bluetooth,** or any other device's delay. The rhythm is right, but
+  the sound comes after the picture.
+- **The chart is 20 by 12, false corners and all.** The colors of Jade, Garnet and Midnight curl so
+  tightly that four squares can seem to wheel round a corner that's a square away from the spot.
 
 ## How to play
 
@@ -72,8 +72,11 @@ verdict and its button without scrolling, and one of 390 by 664 shows them from 
 - A nudge, a peek or a winding reaches the hunt that it names, and leaves the other five alone.
 - Simulating and measuring a trial never panics.
 
-**Where the proofs stop.** They're about plain values. None covers the views, or the code in game,
-cues and speaker, which names the hunt, saves it, keeps time and makes the sound. They take the
+It's also proved that the page sends a sound to the speaker only after looking in storage for the
+tabs' mute, and finding none. Saving that mute, and dropping what was already sent, are only tested.
+
+**Where the proofs stop.** The rest are about plain values. None covers the views, or the code in
+game, cues and speaker that names the hunt, saves it, keeps time and makes the sound. They take the
 clockwork's equations as written, so they don't say that a nudge which misses moves the rhythm by
 the right amount. Nor do they say that it has settled by the last beat, which repeats from then on.
 
@@ -90,17 +93,25 @@ the right amount. Nor do they say that it has settled by the last beat, which re
   and Garnet's beats in the samples, within 1 ms of their times. It also checks pitch, clipping,
   muting and the final quiet. It steps the clocks itself, with audio buffers of up to 170 ms and
   frames of up to 200 ms. A frame of over 250 ms pauses the rhythm, as a hidden tab does.
+- After the audio clock has stalled for up to 2 seconds, the sound trails the picture by at most
+  half a second beyond its usual latency.
+- Which tabs are heard. A plain model checks that for three tabs, through mutes, nudges, reloads,
+  damaged saves and full storage. Muting never changes the saved game.
+- No move replaces an unreadable save without the notice. The compiler checks that all saves of the
+  game go through the one function that looks first.
 - The controls act on the cricket that's out, and each nudge is saved as it's made. A plain model
   checks that for all six crickets, in two tabs, through reloads.
-- Spots are hidden at random, saving works, and the page fits a phone and says as much there.
+- Spots are hidden at random, and saving works.
+- A phone shows what's listed above at each stage of a trial, for every cricket. From 320 to 860 px
+  wide, the chart stays put, nothing is covered, and the page says all that a wide one does.
 
 **Checked as it runs:** a save is refused, and a new game starts, unless it has one hunt for each
 breed, every setting is a whole step on the chart, and no nudge is repeated or follows the win.
 
 ## The code
 
-It's all in site/src, with each file's tests and styles beside it. The model is model.tests, and the
-script that listens is in test/.
+It's all in site/src, with each file's tests and styles beside it. The models are model.tests and
+mute.tests, and the script that listens is in test/.
 
 | Part | Files |
 |-|-|
