@@ -97,13 +97,13 @@ the right amount. Nor do they say that it has settled by the last beat, which re
   half a second beyond its usual latency.
 - Which tabs are heard. A plain model checks that for three tabs, through mutes, nudges, reloads,
   damaged saves and full storage. Muting never changes the saved game.
-- No move replaces an unreadable save without the notice. The compiler checks that all saves of the
-  game go through the one function that looks first.
+- No move replaces an unreadable save without the notice. The compiler checks that, Mute apart, all
+  writes to storage go through one function. That it looks first is tested.
 - The controls act on the cricket that's out, and each nudge is saved as it's made. A plain model
   checks that for all six crickets, in two tabs, through reloads.
 - Spots are hidden at random, and saving works.
-- A phone shows what's listed above at each stage of a trial, for every cricket. From 320 to 860 px
-  wide, the chart stays put, nothing is covered, and the page says all that a wide one does.
+- A phone shows what's listed above at each stage of a trial, for every cricket. At several widths
+  up to 860 px, the chart stays put, nothing overlaps, and the page says all that a wide one does.
 
 **Checked as it runs:** a save is refused, and a new game starts, unless it has one hunt for each
 breed, every setting is a whole step on the chart, and no nudge is repeated or follows the win.

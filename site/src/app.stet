@@ -17,7 +17,7 @@ with Speaker = WebAudio {}
 // Nothing can play a sound without going by the check of Mute.
 claim never uses Speaker.play except [cues.send]
 
-// Nothing can replace the saved game without first checking that it can be read.
+// Apart from Mute, every write goes by the function that first checks for an unreadable save.
 claim never uses Storage.set except [game.save, cues.mute, cues.turn_on]
 
 view Page() {
