@@ -29,10 +29,12 @@ It's written in Stet, whose pages are experimental, and it has been tried only i
 - The page opens silent. The sound starts with your first nudge, or with **Turn sound on**.
 - **Mute** silences every tab, and lasts through reloads until you turn the sound on. That starts
   the sound in just that tab, and the others start at their next nudge. If the browser can't save
-  the mute, it holds in its own tab until a reload.
+  the mute, it holds in its own tab until a reload, with no message.
 - There are six crickets, and each curls its colors more tightly than the last. Once one is hushed,
   its whole chart fills in, and **Wind it up** hides its spot somewhere else.
 - **Peek inside** shows why it works, and makes the spot easy to find. That hunt then sets no best.
+- **Light the lantern** makes each square glow where the spot could still be, going by your own
+  results. That hunt sets no best either.
 
 A square counts once, however often you try it. It counts from the moment that you pick it, even if
 you cut its trial short or reload. Progress is saved in the browser, and its tabs share it, so
@@ -46,6 +48,26 @@ page can't restore it.
 At 860 px or less, the result sits right under the chart, and the count, the hint and the sliders
 come after it. So a phone of 390 by 800 shows the cricket, the tape, the chart, the color wheel, the
 verdict and its button without scrolling, and one of 390 by 664 shows them from one scroll position.
+The lantern comes right after the result, and the shorter phone shows it together with the chart.
+
+## The lantern
+
+There are 160 hiding places, at strengths 3 to 10. A miss on the chart rules a place out if, with
+the spot there, the same nudge would have brought quiet, or a shift more than 10 points from the one
+shown, the shorter way round the wheel. Every other place glows. A result reaches the lantern just
+when it reaches that tab's chart.
+
+- While it's lit, the page counts the places left. It explains the square under the mouse or the one
+  that's aimed at, whichever moved last, and goes back to the aim when the mouse leaves the squares.
+  For a dark place it names the earliest miss that rules it out, in the order that they were picked.
+- A screen reader is told the places left when they change. As the aim moves, it's told the square
+  and its explanation. The mouse doesn't interrupt it.
+- Each hunt remembers whether it's lit, and the tabs share that. Winding up starts with it out and
+  unused, and so does a save from before there was a lantern.
+- Lighting it during the winning trial is free, as a peek is. A won hunt has no glow and no lantern.
+- Every won hunt says after how many nudges its misses had left just one place, or else how many
+  places they left.
+- It never upsets the rhythm, moves the chart, or changes a trial, a color or an earlier best.
 
 ## The rules
 
