@@ -43,7 +43,7 @@ pub fn hiding_at(breed: Breed, place: Place) -> Cricket {
   Cricket { breed, swing: least_swing + place / timings, lever: place % timings }
 }
 
-fn Cricket.place(self) -> Place {
+pub fn Cricket.place(self) -> Place {
   // So a loop over the breeds and the places meets every cricket.
   claim hiding_at(@breed, result) == self
 
