@@ -2,7 +2,7 @@
 import json { Json }
 import ./beat { Setting, all_settings }
 import ./cricket { Cricket, Shuffle }
-import ./outcome { Outcome }
+import ./outcome { Outcome, Shift }
 import ./trial { outcome_of }
 
 // Only the settings are kept. Their outcomes are measured afresh, so they can't go stale.
@@ -31,6 +31,9 @@ pub Hunt is Json
 
 // A colored square of the chart.
 pub data Mark { key setting: Setting, outcome: Outcome }
+
+// A nudge that was tried, and that the cricket recovered from.
+pub data Miss { setting: Setting, shift: Shift }
 
 pub fn Hunt.new(cricket: Cricket) -> Hunt {
   claim result.cricket == cricket and result.is_fresh() and result.best() is none
@@ -115,4 +118,17 @@ pub fn Hunt.marks(self) -> List<Mark> {
 
   shown = if @is_won() { all_settings() } else { @tried }
   shown.map(setting => Mark { setting, outcome: outcome_of(@cricket, setting) })
+}
+
+// In the order that they were tried.
+pub fn Hunt.misses(self) -> List<Miss> {
+  claim every miss in result { outcome_of(@cricket, miss.setting) == :shifted(miss.shift) }
+  claim result.map(miss => miss.setting) == @tried.filter(it => it != @cricket.quiet_spot())
+
+  var misses = List<Miss>()
+  for setting in @tried {
+    if outcome_of(@cricket, setting) is :shifted(shift) { misses.push(Miss { setting, shift }) }
+  }
+
+  misses
 }
