@@ -10,6 +10,8 @@ pub type Hunt {
   pub readonly cricket: Cricket,
   pub readonly tried: List<Setting>,
   pub readonly has_peeked: Bool = false,
+  pub readonly is_lit: Bool = false,
+  pub readonly has_used_lantern: Bool = false,
   earlier_best: Size? = none,
 }
   // No nudge counts twice, and none counts after the one that brought quiet.
@@ -19,12 +21,16 @@ pub type Hunt {
       @tried[earlier] != @tried[later] and @tried[earlier] != @cricket.quiet_spot()
     }
   }
-  // A best is never lost or made worse, and nothing that follows a peek improves it.
+  // A best is never lost or made worse, and nothing that follows a peek or the lantern improves it.
   claim every method {
     if (old self).best() is some(earlier) { @best() is some(now) and now <= earlier }
   }
   claim every method {
-    if old @has_peeked { @best() == (old self).best() }
+    if old @has_peeked or old @has_used_lantern { @best() == (old self).best() }
+  }
+  // Only winding up forgets that the lantern was used.
+  claim every method {
+    if old @has_used_lantern and @cricket == old @cricket { @has_used_lantern }
   }
 
 pub Hunt is Json
@@ -41,7 +47,9 @@ pub fn Hunt.new(cricket: Cricket) -> Hunt {
   Hunt { cricket, tried: [] }
 }
 
-pub spec fn Hunt.is_fresh(self) -> Bool { @tried.is_empty() and not @has_peeked }
+pub spec fn Hunt.is_fresh(self) -> Bool {
+  @tried.is_empty() and not @has_peeked and not @is_lit and not @has_used_lantern
+}
 
 pub fn Hunt.is_won(self) -> Bool {
   claim result == any setting in @tried { outcome_of(@cricket, setting) == :quiet }
@@ -79,16 +87,28 @@ pub fn Hunt.peek(edit self) {
   if not @is_won() { @has_peeked = true }
 }
 
-// The fewest nudges that this breed has been hushed in, without a peek.
+pub fn Hunt.set_lantern(edit self, is_lit: Bool) {
+  claim @is_lit == is_lit and @best() == (old self).best()
+
+  // The winning nudge is saved as it's made, so lighting the lantern during its trial is free.
+  claim @has_used_lantern == (old @has_used_lantern or (is_lit and not @is_won()))
+  claim identical(self, Hunt { ..old self, is_lit, has_used_lantern: @has_used_lantern })
+
+  @is_lit = is_lit
+  if is_lit and not @is_won() { @has_used_lantern = true }
+}
+
+// The fewest nudges that this breed has been hushed in, without a peek or the lantern.
 pub fn Hunt.best(self) -> Size? {
-  spec this_hunt = if @is_won() and not @has_peeked { [@tried.size] } else { [] }
+  spec is_unaided = not @has_peeked and not @has_used_lantern
+  spec this_hunt = if @is_won() and is_unaided { [@tried.size] } else { [] }
   spec scores = this_hunt + if @earlier_best is some(earlier) { [earlier] } else { [] }
   claim (result is none) == scores.is_empty()
   claim if result is some(best) {
     scores.has(best) and every score in scores { best <= score }
   }
 
-  if not @is_won() or @has_peeked { return @earlier_best }
+  if not @is_won() or @has_peeked or @has_used_lantern { return @earlier_best }
   min(@tried.size, @earlier_best else @tried.size)
 }
 

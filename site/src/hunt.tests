@@ -49,3 +49,25 @@ test "a peek costs only its own hunt's best" {
     hunt.wind_up(37)
   }
 }
+
+test "the lantern costs its own hunt's best even if it's put out, and winding up forgets it" {
+  var hunt = Hunt(tin)
+  hunt.note(miss)
+  hunt.note(spot)
+  hunt.wind_up(37)
+  hunt.set_lantern(true)
+  if each(false, true) { hunt.set_lantern(false) }
+  hunt.note(hunt.cricket.quiet_spot())
+  expect hunt.best() == 2
+  hunt.wind_up(37)
+  expect not hunt.is_lit and not hunt.has_used_lantern
+  hunt.note(hunt.cricket.quiet_spot())
+  expect hunt.best() == 1
+}
+
+test "the lantern is free once the winning nudge has been made" {
+  var hunt = Hunt(tin)
+  hunt.note(spot)
+  hunt.set_lantern(true)
+  expect hunt.without(spot).is_lit and hunt.best() == 1
+}

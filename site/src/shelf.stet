@@ -99,6 +99,13 @@ pub fn Shelf.peek(edit self, breed: Breed) {
   @hunts[Int(breed)].peek()
 }
 
+pub fn Shelf.set_lantern(edit self, breed: Breed, is_lit: Bool) {
+  claim @hunt_for(breed) == with_lantern((old self).hunt_for(breed), is_lit)
+  claim changes_only(breed, old self, self)
+
+  @hunts[Int(breed)].set_lantern(is_lit)
+}
+
 // Saving a nudge as it's made gives away nothing: not its color, a win or a best.
 pub proof fn a_new_nudge_is_kept_back(search: Hunt, setting: Setting) {
   require not search.tried.has(setting)
@@ -119,5 +126,10 @@ fn wound_up(take search: Hunt, shuffle: Shuffle) -> Hunt {
 
 fn peeked(take search: Hunt) -> Hunt {
   search.peek()
+  search
+}
+
+fn with_lantern(take search: Hunt, is_lit: Bool) -> Hunt {
+  search.set_lantern(is_lit)
   search
 }

@@ -56,7 +56,12 @@ pub fn of_hunt(hunt: Hunt) -> Text {
 
 pub fn tally(hunt: Hunt) -> Text {
   nudges = hunt.tried.size.with_noun("nudge", "nudges")
-  if hunt.has_peeked { "{nudges} and a peek" } else { nudges }
+  match (hunt.has_used_lantern, hunt.has_peeked) {
+    (false, false) => nudges
+    (false, true) => "{nudges} and a peek"
+    (true, false) => "{nudges} and the lantern"
+    (true, true) => "{nudges}, the lantern and a peek"
+  }
 }
 
 pub fn advice(shelf: Shelf) -> Text {
