@@ -12,6 +12,7 @@
   --ink: #0a0e1c;
   --brass: #f0c069;
   --moonlight: #e9eeff;
+  --lamplight: #fff3c4;
   --radius: 10px;
   --font-heading: "Iowan Old Style", "Palatino Linotype", Palatino, Georgia, serif;
 }

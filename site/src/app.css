@@ -38,10 +38,11 @@ footer { max-width: 44rem; margin-inline: auto; font-size: 0.8rem; text-align: c
   .sound button { min-height: 2.25rem; padding: 0 0.5rem; font-size: 0.8rem; white-space: nowrap; }
 
   /* The scene, the chart and the result have to fit a phone together. So the chart comes first in
-     its panel, which leaves a row under it for the result, and the heading and sliders follow. */
-  .bench { grid-template: repeat(5, auto) / minmax(0, 1fr); gap: 0.4rem; }
+     its panel, which leaves a row under it for the result, and the rest follows. */
+  .bench { grid-template: repeat(6, auto) / minmax(0, 1fr); gap: 0.4rem; }
   .search { grid-area: 2 / 1 / -1; grid-template-rows: subgrid; gap: 0.4rem; padding: 0.25rem 0.75rem 0.75rem; }
   .result { grid-area: 3 / 1; margin-inline: 0.75rem; border-width: 0 0 1px; border-radius: 0; background: none; }
-  .heading { grid-row: 3; }
-  .search :global(.controls) { grid-row: 4; }
+  .search :global(.lantern) { grid-row: 3; }
+  .heading { grid-row: 4; }
+  .search :global(.controls) { grid-row: 5; }
 }

@@ -4,6 +4,7 @@ import ./chart { Chart }
 import ./controls { Controls }
 import ./cues
 import ./game
+import ./lantern_bar { LanternBar }
 import ./picker { Picker }
 import ./reading { Reading }
 import ./scene { Scene }
@@ -96,6 +97,7 @@ view Search() {
       <p id="advice" class="muted">{words.advice(game.progress)}</p>
     </div>
     <Chart/>
+    <LanternBar/>
     <Controls/>
   </section>
 }

@@ -3,7 +3,10 @@ svg:focus:not(:focus-visible) { outline: none; }
 .axis { fill: var(--moonlight); }
 
 .blank { fill: #1e2745; cursor: pointer; }
+.glow { pointer-events: none; }
+stop { stop-color: var(--lamplight); }
 .aim { fill: none; stroke: white; stroke-width: 2.5; pointer-events: none; }
+.track { fill: none; stroke: var(--ink); stroke-width: 6; pointer-events: none; }
 .countdown { fill: none; stroke: white; stroke-width: 4; pointer-events: none; }
 
 .tile { cursor: pointer; }

@@ -78,6 +78,7 @@ pub view Chart() {
         rx="6"
       />
     }
+    <Glows/>
     for mark in game.marks { <Tile mark={mark}/> }
     if game.stage.is_under_way() and game.playing.setting is some(setting) {
       <Countdown setting={setting}/>
@@ -94,8 +95,23 @@ pub view Chart() {
   </svg>
 }
 
-// A ring fills on the square whose trial is playing.
+// A result is a flat square of color with an arrow, so a glow is a round, pale light.
+view Glows() {
+  <radialGradient id="lamplight">
+    <stop offset="0.4"/>
+    <stop offset="0.5" stop-opacity="0.5"/>
+    <stop offset="1" stop-opacity="0"/>
+  </radialGradient>
+  for setting in game.glowing key setting {
+    <circle class="glow" transform={placement(setting)} r="16" fill="url(#lamplight)"/>
+  }
+}
+
+// A ring fills on the square whose trial is playing. A glow would hide it, but for its dark track.
 view Countdown(setting: Setting) {
+  if game.glowing.has(setting) {
+    <circle class="track" r="8" transform={placement(setting)}/>
+  }
   <circle
     class="countdown"
     r="8"

@@ -46,9 +46,15 @@ pub fn hiding_at(breed: Breed, place: Place) -> Cricket {
 // The toy that a nudge would silence. There's none for a square that's too near the edge.
 pub fn with_spot_at(breed: Breed, spot: Setting) -> Cricket? {
   claim (result is not none) == (3 <= spot.strength <= 10)
-  claim every toy: Cricket { (result == toy) == (toy.breed == breed and toy.quiet_spot() == spot) }
+  claim every toy: Cricket {
+    (result == toy) == (toy.breed == breed and toy.quiet_spot() == spot)
+  }
 
-  Cricket { breed, swing: try Swing.of(spot.strength), lever: (spot.timing + timings / 2) % timings }
+  Cricket {
+    breed,
+    swing: try Swing.of(spot.strength),
+    lever: (spot.timing + timings / 2) % timings,
+  }
 }
 
 pub fn Cricket.place(self) -> Place {

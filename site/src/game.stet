@@ -3,6 +3,7 @@ import storage
 import ./beat { Setting }
 import ./cricket { Breed, hiding_places }
 import ./cues
+import ./lantern
 import ./playback { Playback }
 import ./shelf { Shelf }
 import ./trial { trial_ticks }
@@ -26,6 +27,10 @@ pub live progress = if @is_new_nudge
 
 pub live current = @progress.current()
 pub live marks = @current.marks()
+
+pub live is_lit = @current.is_lit and not @current.is_won()
+live misses = @current.misses()
+pub live glowing = if @is_lit { lantern.places_left(@current.cricket.breed, @misses) } else { [] }
 
 pub var aim = Setting { timing: 5, strength: 9 }
 pub var playing = playback.left_alone(@saved.value.current().cricket)
@@ -131,4 +136,9 @@ pub fn toggle_peek() {
   @is_peeking = not @is_peeking
   breed = @current.cricket.breed
   if @is_peeking { save(it => it.peek(breed)) }
+}
+
+pub fn set_lantern(is_lit: Bool) {
+  breed = @current.cricket.breed
+  save(it => it.set_lantern(breed, is_lit))
 }

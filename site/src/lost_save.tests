@@ -49,7 +49,7 @@ test "a first visit shows no notice, and nor does a save from before there was o
 
 // An open tab may be told of a write to its storage, or miss it, as a frozen one does.
 type Discovery = at_load | heard | missed
-type Move = nudge | pick | peek | wind_up
+type Move = nudge | pick | peek | light | wind_up
 
 fn damage(tab: BrowserTab, text: Str, discovery: Discovery) {
   tab.store(:local, "shelf", text, is_heard: discovery != :missed)
@@ -63,6 +63,7 @@ fn make(tab: BrowserTab, move: Move) {
     :nudge => start_nudge(tab, 0, 1)
     :pick => choose(tab, "Jade")
     :peek => tab.click("Peek inside")
+    :light => tab.click("Light the lantern")
     :wind_up => tab.click("Wind it up")
   }
 }

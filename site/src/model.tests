@@ -1,10 +1,13 @@
 // Plays the page in two tabs, beside a plain model of the rules that README.md gives.
 import random
 import test_tabs { BrowserTab, css, open_tab, wait }
-import ./beat { Setting }
-import ./cricket { Breed }
-import ./player { Earplugs, choose, open_game, saved_shelf, saved_spot, start_nudge, text_of, tile }
+import ./beat { Setting, all_settings }
+import ./cricket { Breed, Cricket }
+import ./player {
+  Earplugs, choose, glow, open_game, saved_shelf, saved_spot, start_nudge, text_of, tile,
+}
 import ./speaker { Speaker }
+import ./trial { outcome_of }
 
 with test_tabs, Speaker = Earplugs {}
 
@@ -12,14 +15,31 @@ type Side = left | right
 
 // With so few squares to aim at, the same one often comes twice.
 type Aim = softest | hardest | spot
-type Step = pick(Breed) | nudge(Aim) | finish | toggle_peek | wind_up | reload
+type Step = pick(Breed) | nudge(Aim) | finish | toggle_peek | toggle_lantern | wind_up | reload
 
 data Search {
   spot: Setting,
   tried: List<Setting> = [],
   is_won: Bool = false,
   has_peeked: Bool = false,
+  is_lit: Bool = false,
+  was_lit: Bool = false,
   best: Int? = none,
+}
+
+// A toy's lever is half a beat from its spot.
+fn toy(breed: Breed, spot: Setting) -> Cricket {
+  Cricket { breed, swing: spot.strength, lever: (spot.timing + 10) % 20 }
+}
+
+fn Search.places_after(self, breed: Breed, misses: [Setting]) -> List<Setting> {
+  all_settings().filter(
+    place => 3 <= place.strength <= 10 and misses.all(miss => {
+      :shifted(shown) = outcome_of(toy(breed, @spot), miss) else panic("a miss has a shift")
+      :shifted(shift) = outcome_of(toy(breed, place), miss) else return false
+      (shift - shown).abs() is 0..=10 | 90..=99
+    })
+  )
 }
 
 // A trial of a new square has counted already, but its own tab doesn't show that until it ends.
@@ -44,7 +64,10 @@ fn Model.start_trial(edit self, side: Side, setting: Setting) {
   if is_new { search.tried.push(setting) }
   if is_new and setting == search.spot {
     search.is_won = true
-    if not search.has_peeked { search.best = min(search.best else 240, search.tried.size) }
+    if not search.has_peeked and not search.was_lit {
+      search.best = min(search.best else 240, search.tried.size)
+    }
+
     @trials = [none, none]
   }
 
@@ -84,6 +107,11 @@ fn Model.take_step(edit self, tab: BrowserTab, side: Side, step: Step) {
       tab.click("Peek inside")
       if not was.is_won { @searches[at].has_peeked = true }
     }
+    :toggle_lantern => if not looked_won {
+      tab.click(if was.is_lit { "Put it out" } else { "Light the lantern" })
+      @searches[at].is_lit = not was.is_lit
+      if not was.is_lit and not was.is_won { @searches[at].was_lit = true }
+    }
     :wind_up => if looked_won {
       tab.click("Wind it up")
       @searches[at] = Search { spot: saved_spot(tab, @chosen), best: was.best }
@@ -110,12 +138,21 @@ fn Model.compare(self, tab: BrowserTab, side: Side) {
 
   search = @shown(side, @chosen)
   peek = if search.has_peeked { " and a peek" } else { "" }
+  joiner = if search.has_peeked { "," } else { " and" }
+  lantern = if search.was_lit { "{joiner} the lantern" } else { "" }
   expect text_of(tab, "[aria-selected=true]").starts_with(@chosen.title)
-  expect text_of(tab, "#count") == "{nudges(search.tried.size)}{peek}"
+  expect text_of(tab, "#count") == "{nudges(search.tried.size)}{lantern}{peek}"
   expect tab.is_visible("Wind it up") == search.is_won
   expect tab.count(css(".tile")) == if search.is_won { 240 } else { search.tried.size }
   expect tab.count(css(".tile.tried")) == search.tried.size
   expect search.tried.all(setting => tab.count(tile(setting.timing, setting.strength)) == 1)
+
+  is_shining = search.is_lit and not search.is_won
+  expect tab.is_visible("Put it out") == is_shining
+  expect tab.is_visible("Light the lantern") == (not search.is_lit and not search.is_won)
+  places = if is_shining { search.places_after(@chosen, search.tried) } else { [] }
+  expect tab.count(css(".glow")) == places.size
+  expect places.all(place => tab.count(glow(place.timing, place.strength)) == 1)
 
   // Nobody sees inside during a hunt that could still set a best.
   expect @searches[Int(@chosen)].is_won or search.has_peeked or not tab.is_visible(css("#works"))
@@ -142,13 +179,14 @@ test "the page agrees with a plain model of its rules" {
   first = each(Breed.all)
   var rng = random.new(Int(first))
   var steps: List<(Side, Step)> = [(:left, :pick(first))]
-  for _ in 0..60 {
-    step: Step = match rng.below(12) {
+  for _ in 0..70 {
+    step: Step = match rng.below(14) {
       0 => :pick(Breed.all[rng.below(6)])
       1..=5 => :nudge(Aim.all[rng.below(3)])
       6 | 7 => :finish
       8 => :toggle_peek
       9 | 10 => :wind_up
+      11 | 12 => :toggle_lantern
       else => :reload
     }
 

@@ -1,7 +1,7 @@
 // Steps and questions that the page tests share.
 import json
 import test_tabs { BrowserTab, css, open_blank_tab, wait }
-import ./beat { Setting }
+import ./beat { Setting, all_settings }
 import ./cricket { Breed }
 import ./score { Sound }
 import ./shelf { Shelf }
@@ -44,6 +44,18 @@ pub fn open_game(has_touch_screen: Bool = false) -> BrowserTab {
   tab
 }
 
+// A save from before the lantern, with Tin hushed in 1 nudge and all of Midnight's misses tried.
+pub fn open_long_hunt() -> BrowserTab {
+  tab = open_game()
+  misses = all_settings().filter(it => it != (Setting { timing: 8, strength: 7 }))
+  text = (tab.stored(:local, "shelf") else "")
+    .replace(`"lever":2},"tried":[]`, `"lever":2},"tried":[{"timing":12,"strength":6}]`)
+    .replace(`"lever":18},"tried":[]`, `"lever":18},"tried":` + json.encode(misses))
+  tab.store(:local, "shelf", text)
+  tab.reload()
+  tab
+}
+
 pub fn saved_shelf(tab: BrowserTab) -> Shelf {
   json.decode<Shelf>(tab.stored(:local, "shelf") else "")
 }
@@ -79,6 +91,11 @@ pub fn tap_square(tab: BrowserTab, timing: Int, strength: Int) {
 pub fn tile(timing: Int, strength: Int, part: Str = "") -> Text {
   (x, y) = middle_of(timing, strength)
   css(".tile[transform='translate({x.to_fixed(0)} {y.to_fixed(0)})'] {part}".trim())
+}
+
+pub fn glow(timing: Int, strength: Int) -> Text {
+  (x, y) = middle_of(timing, strength)
+  css(".glow[transform='translate({x.to_fixed(0)} {y.to_fixed(0)})']")
 }
 
 pub fn text_of(tab: BrowserTab, selector: Str) -> Text { tab.texts(css(selector)).join(" | ") }

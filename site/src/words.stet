@@ -64,6 +64,8 @@ pub fn tally(hunt: Hunt) -> Text {
   }
 }
 
+pub fn of_places(count: Int) -> Text { "{count.with_noun("place", "places")} left" }
+
 pub fn advice(shelf: Shelf) -> Text {
   if shelf.still_chirping() is none {
     "All six are hushed, and the whole street can sleep. Wind one up to hide its spot again."

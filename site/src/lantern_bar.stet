@@ -1,0 +1,24 @@
+// The lantern's button, and what it has to say.
+import ./game
+import ./words
+
+pub view LanternBar() {
+  <div class="lantern" tabindex="-1">
+    if not game.current.is_won() {
+      <button on.click={game.set_lantern(not game.is_lit)}>
+        if game.is_lit { "Put it out" } else { "Light the lantern" }
+      </button>
+    }
+    <div class="words">
+      <p id="places" role="status">
+        if game.is_lit { {words.of_places(game.glowing.size)} }
+      </p>
+      if not game.is_lit and not game.current.is_won() {
+        <p class="muted">"The lantern shows where the spot can still be."</p>
+        if not game.current.has_used_lantern {
+          <p class="muted">"A hunt with the lantern sets no best."</p>
+        }
+      }
+    </div>
+  </div>
+}
