@@ -63,6 +63,8 @@ pub view Chart() {
     aria-label="Chart of timing against strength. The arrow keys aim, and Enter nudges."
     tabindex="0"
     on.pointerdown={@is_finger = event.touch}
+    on.pointermove={if not event.touch { game.hover_over(square_under(event)) }}
+    on.pointerleave={game.hover_over(none)}
     on.click={pick(event)}
     on.keydown={steer(event)}
   >

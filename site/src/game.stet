@@ -3,7 +3,7 @@ import storage
 import ./beat { Setting }
 import ./cricket { Breed, hiding_places }
 import ./cues
-import ./lantern
+import ./lantern { Finding }
 import ./playback { Playback }
 import ./shelf { Shelf }
 import ./trial { trial_ticks }
@@ -33,6 +33,10 @@ live misses = @current.misses()
 pub live glowing = if @is_lit { lantern.places_left(@current.cricket.breed, @misses) } else { [] }
 
 pub var aim = Setting { timing: 5, strength: 9 }
+
+// The square under the mouse, unless the aim has moved since the mouse did.
+pub var hovered: Setting? = none
+
 pub var playing = playback.left_alone(@saved.value.current().cricket)
 pub var is_peeking = false
 var is_new_nudge = false
@@ -103,7 +107,16 @@ fn jump_to(tick: Size) {
   cues.jump_to(tick)
 }
 
-pub fn aim_at(setting: Setting) { @aim = setting }
+pub fn aim_at(setting: Setting) {
+  @aim = setting
+  @hovered = none
+}
+
+pub fn hover_over(square: Setting?) { @hovered = square }
+
+pub fn examine(square: Setting) -> Finding {
+  lantern.examine(@current.cricket.breed, @misses, square)
+}
 
 pub fn skip_to_result() {
   if @stage.is_under_way() { jump_to(trial_ticks) }

@@ -1,4 +1,4 @@
-.lantern { display: grid; grid-template-columns: 8rem minmax(0, 1fr); gap: 0.6rem; align-items: center; line-height: 1.3; outline: none; }
+.lantern { position: relative; display: grid; grid-template-columns: 8rem minmax(0, 1fr); gap: 0.6rem; align-items: center; line-height: 1.3; outline: none; }
 button { grid-area: 1 / 1; padding-inline: 0; }
 .words { grid-area: 1 / 2; }
 #places { color: var(--lamplight); font-weight: 600; }

@@ -13,12 +13,21 @@ pub view LanternBar() {
       <p id="places" role="status">
         if game.is_lit { {words.of_places(game.glowing.size)} }
       </p>
-      if not game.is_lit and not game.current.is_won() {
+      if game.is_lit {
+        <p id="finding">{words.of_finding(game.examine(game.hovered else game.aim))}</p>
+      } else if not game.current.is_won() {
         <p class="muted">"The lantern shows where the spot can still be."</p>
         if not game.current.has_used_lantern {
           <p class="muted">"A hunt with the lantern sets no best."</p>
         }
       }
     </div>
+
+    // This names the square, so that it's read out even if the last one had the same explanation.
+    <p id="spoken" class="sr-only" role="status">
+      if game.is_lit {
+        "{words.of_setting(game.aim)}: {words.of_finding(game.examine(game.aim))}"
+      }
+    </p>
   </div>
 }

@@ -1,12 +1,17 @@
-import test_tabs { BrowserTab, css, open_tab, wait }
+import test_tabs { BrowserTab, css, open_tab, role, wait }
+import ./beat { all_settings }
 import ./player {
-  Earplugs, choose, glow, open_game, open_long_hunt, start_nudge, text_of, tile, try_nudge,
+  Earplugs, aim, choose, glow, middle_of, open_game, open_long_hunt, start_nudge, text_of, tile,
+  try_nudge,
 }
 import ./speaker { Speaker }
 
 with test_tabs, Speaker = Earplugs {}
 
 const warning = "A hunt with the lantern sets no best."
+const could_be = "It could be here."
+const near_edge = "No spot hides this near the edge."
+const not_here = "Not here. Timing 35%, strength 6 would have been 17% ahead, not 13% behind."
 
 fn glows(tab: BrowserTab, timing: Int, strength: Int) -> Bool {
   tab.count(glow(timing, strength)) == 1
@@ -120,4 +125,105 @@ test "lighting it and putting it out leave a trial, its sounds and the colors al
 
   wait(200ms)
   expect text_of(tab, "#verdict") == "13% behind" and Speaker.cancel.calls.size == canceled
+}
+
+fn open_after_two_misses() -> BrowserTab {
+  tab = open_game()
+  tab.click("Light the lantern")
+  try_nudge(tab, 7, 6)
+  try_nudge(tab, 11, 6)
+  tab
+}
+
+test "the square that's aimed at is explained by the earliest miss that rules it out" {
+  tab = open_after_two_misses()
+  expect text_of(tab, "#verdict") == "23% behind" and text_of(tab, "#places") == "24 places left"
+  for (timing, strength, finding) in [
+    (4, 6, not_here),
+    (11, 6, "Not here. Timing 55%, strength 6 would have been quiet, not 23% behind."),
+    (12, 11, near_edge),
+    (16, 3, could_be),
+  ] {
+    aim(tab, timing, strength)
+    expect text_of(tab, "#finding") == finding
+  }
+
+  expect text_of(tab, "#count") == "2 nudges and the lantern"
+}
+
+test "an explanation words the wheel's top and bottom as the chart does, once it has the result" {
+  tab = open_game()
+  tab.click("Light the lantern")
+  start_nudge(tab, 12, 7)
+  aim(tab, 12, 8)
+  expect text_of(tab, "#finding") == could_be
+  tab.click("Skip to the result")
+  expect text_of(tab, "#finding")
+    == "Not here. Timing 60%, strength 7 would have been in step, not half a beat off."
+}
+
+fn point_at_square(tab: BrowserTab, timing: Int, strength: Int) {
+  (x, y) = middle_of(timing, strength)
+  tab.point_at(css("#chart"), x, y)
+}
+
+test "the mouse or the aim is explained, whichever moved last" {
+  tab = open_after_two_misses()
+  aim(tab, 16, 2)
+  point_at_square(tab, 4, 6)
+  expect text_of(tab, "#finding") == not_here and text_of(tab, ".controls b") == "80% | 2"
+  expect text_of(tab, "#spoken") == "Timing 80%, strength 2: {near_edge}"
+  tab.press_in(css("#chart"), "up")
+  wait(1s)
+  expect text_of(tab, "#finding") == could_be
+
+  // A small move counts, though it's within the same square.
+  (x, y) = middle_of(4, 6)
+  tab.point_at(css("#chart"), x + 3.0, y)
+  expect text_of(tab, "#finding") == not_here
+  if each(true, false) { tab.hover(css("h1")) } else { point_at_square(tab, -1, 6) }
+  expect text_of(tab, "#finding") == could_be
+}
+
+test "a screen reader is told the places left, and of each square that the aim moves to" {
+  tab = open_game()
+
+  // A status is read out only if it was there before its words were.
+  expect tab.count(css(".lantern [role=status]:empty")) == 2
+  tab.click("Light the lantern")
+  expect tab.is_focused("Put it out")
+  for percent in [30, 35] {
+    tab.press_in(css("#chart"), "right")
+    expect tab.texts(role(:status)).has("Timing {percent}%, strength 9: {could_be}")
+  }
+
+  try_nudge(tab, 7, 6)
+  expect tab.texts(role(:status)).has("62 places left")
+}
+
+test "two hunts that show the same results glow and explain alike, though one is being won" {
+  set_time_limit(120s)
+  (first, second) = (open_game(), open_tab("/", browser: "other"))
+  shelf = first.stored(:local, "shelf") else ""
+  second.store(:local, "shelf", shelf.replace(`"swing":6`, `"swing":8`))
+  for tab in [first, second] {
+    try_nudge(tab, 12, 3)
+    try_nudge(tab, 12, 10)
+    tab.click("Light the lantern")
+    start_nudge(tab, 12, 6)
+  }
+
+  for square in all_settings() {
+    for tab in [first, second] { aim(tab, square.timing, square.strength) }
+    expect text_of(first, ".lantern") == text_of(second, ".lantern")
+    for tab in [first, second] {
+      expect glows(tab, square.timing, square.strength) == (text_of(tab, "#finding") == could_be)
+    }
+  }
+
+  expect glows(first, 12, 8) and glows(second, 12, 6)
+  for tab in [first, second] { expect tab.is_visible("Skip to the result") }
+  wait(7s)
+  expect text_of(first, "#verdict") == "Quiet, at last."
+    and text_of(second, "#verdict") == "In step"
 }

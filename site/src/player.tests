@@ -66,9 +66,13 @@ pub fn saved_spot(tab: BrowserTab, breed: Breed) -> Setting {
 
 pub fn choose(tab: BrowserTab, breed: Str) { tab.click(css("[role=tab]", showing: breed)) }
 
-pub fn start_nudge(tab: BrowserTab, timing: Int, strength: Int) {
+pub fn aim(tab: BrowserTab, timing: Int, strength: Int) {
   tab.type("Timing", "{timing}")
   tab.type("Strength", "{strength}")
+}
+
+pub fn start_nudge(tab: BrowserTab, timing: Int, strength: Int) {
+  aim(tab, timing, strength)
   tab.click("Nudge")
 }
 

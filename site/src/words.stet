@@ -2,6 +2,7 @@
 import ./beat { Setting, ticks_per_beat }
 import ./cricket { Breed }
 import ./hunt { Hunt }
+import ./lantern { Finding }
 import ./outcome { Outcome, Shift, half_beat }
 import ./playback { Stage }
 import ./shelf { Shelf }
@@ -65,6 +66,18 @@ pub fn tally(hunt: Hunt) -> Text {
 }
 
 pub fn of_places(count: Int) -> Text { "{count.with_noun("place", "places")} left" }
+
+pub fn of_finding(finding: Finding) -> Text {
+  match finding {
+    :possible => "It could be here."
+    :too_near_edge => "No spot hides this near the edge."
+    :ruled_out(miss, instead) => {
+      expected = of_outcome(instead).lower_ascii()
+      shown = of_outcome(:shifted(miss.shift)).lower_ascii()
+      "Not here. {of_setting(miss.setting)} would have been {expected}, not {shown}."
+    }
+  }
+}
 
 pub fn advice(shelf: Shelf) -> Text {
   if shelf.still_chirping() is none {
