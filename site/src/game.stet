@@ -31,6 +31,7 @@ pub live marks = @current.marks()
 pub live is_lit = @current.is_lit and not @current.is_won()
 live misses = @current.misses()
 pub live glowing = if @is_lit { lantern.places_left(@current.cricket.breed, @misses) } else { [] }
+pub live review = lantern.review(@current.cricket.breed, @misses)
 
 pub var aim = Setting { timing: 5, strength: 9 }
 

@@ -13,6 +13,9 @@ const slack = 10
 // `instead` is what that miss's nudge would have done with the spot on this square.
 pub type Finding = possible | too_near_edge | ruled_out(miss: Miss, instead: Outcome)
 
+// How well a won hunt was read.
+pub type Review = pinned_down(nudges: Size) | found_among(places: Size)
+
 fn fits(outcome: Outcome, shown: Shift) -> Bool {
   claim result == (outcome is :shifted(shift) and not (10 < (shift - shown).abs() < 90))
 
@@ -49,6 +52,23 @@ pub fn places_left(breed: Breed, misses: [Miss]) -> List<Setting> {
   }
 
   all_settings().filter(square => examine(breed, misses, square) == :possible)
+}
+
+pub fn review(breed: Breed, misses: [Miss]) -> Review {
+  claim match result {
+    :pinned_down(nudges) => 0 < nudges <= misses.size
+      and places_left(breed, misses[..nudges]).size == 1
+      and every fewer in 1..nudges { places_left(breed, misses[..fewer]).size != 1 }
+    :found_among(places) => places == places_left(breed, misses).size and places != 1
+  }
+
+  var left = places_left(breed, [])
+  for i, miss in misses {
+    left.retain(square => examine(breed, [miss], square) == :possible)
+    if left.size == 1 { return :pinned_down(i + 1) }
+  }
+
+  :found_among(left.size)
 }
 
 pub proof fn the_spot_always_glows(search: Hunt) {

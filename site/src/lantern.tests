@@ -41,21 +41,26 @@ fn plainly_examine(suspect: Cricket, misses: [Miss]) -> Finding {
   :possible
 }
 
-test "every square is explained as the plain rule has it, in hunts of any length" {
+test "every square is explained, and the hunt reviewed, as the plain rule has it" {
   (breed, length) = (each(Breed.all), each(0, 1, 2, 3, 5, 8, 30, 239))
   var rng = random.new(1000 * Int(breed) + length)
   toy = hiding_at(breed, rng.below(hiding_places))
   var nudges = all_settings().filter(setting => setting != toy.quiet_spot())
   rng.shuffle(edit nudges)
   misses = misses_of(toy, nudges[..length])
-  var glowing = Set<Setting>()
+  var glowing = Set<Setting>(), last_needed = 0
   for place in 0..hiding_places {
     suspect = hiding_at(breed, place)
     finding = plainly_examine(suspect, misses)
     expect examine(breed, misses, suspect.quiet_spot()) == finding
     if finding == :possible { glowing.add(suspect.quiet_spot()) }
+    if finding is :ruled_out(miss, _) {
+      last_needed = max(last_needed, 1 + (misses.find(miss) else panic("it's one of the misses")))
+    }
   }
 
   left = places_left(breed, misses)
   expect left.size == glowing.size and Set.of(left) == glowing and left.has(toy.quiet_spot())
+  expect review(breed, misses)
+    == if glowing.size == 1 { :pinned_down(last_needed) } else { :found_among(glowing.size) }
 }

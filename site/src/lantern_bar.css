@@ -1,6 +1,7 @@
 .lantern { position: relative; display: grid; grid-template-columns: 8rem minmax(0, 1fr); gap: 0.6rem; align-items: center; line-height: 1.3; outline: none; }
 button { grid-area: 1 / 1; padding-inline: 0; }
 .words { grid-area: 1 / 2; }
+.words:first-child { grid-column: 1 / -1; }
 #places { color: var(--lamplight); font-weight: 600; }
 
 /* Room is kept for a line of places and more than the longest explanation, so that the page never

@@ -1,4 +1,4 @@
-// The lantern's button, and what it has to say.
+// The lantern's button, and what it has to say. A won hunt has its review here instead.
 import ./game
 import ./words
 
@@ -11,7 +11,11 @@ pub view LanternBar() {
     }
     <div class="words">
       <p id="places" role="status">
-        if game.is_lit { {words.of_places(game.glowing.size)} }
+        if game.is_lit {
+          {words.of_places(game.glowing.size)}
+        } else if game.current.is_won() {
+          {words.of_review(game.review)}
+        }
       </p>
       if game.is_lit {
         <p id="finding">{words.of_finding(game.examine(game.hovered else game.aim))}</p>

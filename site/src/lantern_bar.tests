@@ -58,11 +58,12 @@ test "a hunt keeps its own lantern through reloads and tabs, and sets no best" {
   tab.click("Put it out")
   expect tab.count(css(".glow")) == 0 and other.count(css(".glow")) == 0
   try_nudge(tab, 12, 6)
+  expect tab.is_visible("You found it with 10 places left.")
   expect text_of(tab, "#count") == "4 nudges and the lantern"
   expect text_of(tab, "[aria-selected=true]") == "Tin Hushed"
   tab.click("Wind it up")
   expect tab.is_visible("Light the lantern") and tab.is_visible(warning)
-  expect text_of(tab, "#count") == "0 nudges"
+  expect text_of(tab, "#count") == "0 nudges" and text_of(tab, "#places") == ""
 }
 
 test "the lantern goes by results from before it was lit, and is counted beside a peek" {
@@ -76,6 +77,23 @@ test "the lantern goes by results from before it was lit, and is counted beside 
   expect text_of(tab, "#count") == "1 nudge, the lantern and a peek"
 }
 
+test "a hunt with no lantern is reviewed too, once its last trial ends and from then on" {
+  tab = open_game()
+  review = "Your results had pinned it down after 3 nudges."
+  for (timing, strength) in [(11, 6), (12, 7), (12, 5), (13, 6)] {
+    try_nudge(tab, timing, strength)
+  }
+
+  start_nudge(tab, 12, 6)
+  wait(6300ms)
+  expect not tab.is_visible(review) and not tab.is_visible("Best: 5 nudges")
+  wait(200ms)
+  expect tab.texts(role(:status)).has(review) and tab.is_visible("Best: 5 nudges")
+  try_nudge(tab, 0, 1)
+  tab.reload()
+  expect tab.is_visible(review)
+}
+
 test "lighting it during the winning trial works, and is free" {
   tab = open_game()
   start_nudge(tab, 12, 6)
@@ -86,6 +104,7 @@ test "lighting it during the winning trial works, and is free" {
   wait(200ms)
   expect text_of(tab, "#verdict") == "Quiet, at last." and tab.count(css(".glow")) == 0
   expect not tab.is_visible("Put it out") and not tab.is_visible("Light the lantern")
+  expect tab.is_visible("You found it with 160 places left.")
   expect text_of(tab, "#count") == "1 nudge" and tab.is_visible("Best: 1 nudge")
 }
 

@@ -129,6 +129,17 @@ fn nudges(count: Int) -> Text {
   if count == 1 { "1 nudge" } else { "{count} nudges" }
 }
 
+fn Search.review(self, breed: Breed) -> Text {
+  misses = @tried.filter(setting => setting != @spot)
+  for count in 1..=misses.size {
+    if @places_after(breed, misses[..count]).size == 1 {
+      return "Your results had pinned it down after {nudges(count)}."
+    }
+  }
+
+  "You found it with {@places_after(breed, misses).size} places left."
+}
+
 fn Model.compare(self, tab: BrowserTab, side: Side) {
   expect tab.texts(css("[role=tab]")) == Breed.all.map(breed => {
     search = @shown(side, breed)
@@ -153,6 +164,9 @@ fn Model.compare(self, tab: BrowserTab, side: Side) {
   places = if is_shining { search.places_after(@chosen, search.tried) } else { [] }
   expect tab.count(css(".glow")) == places.size
   expect places.all(place => tab.count(glow(place.timing, place.strength)) == 1)
+  left = if places.size == 1 { "1 place left" } else { "{places.size} places left" }
+  expect text_of(tab, "#places")
+    == if search.is_won { search.review(@chosen) } else if is_shining { left } else { "" }
 
   // Nobody sees inside during a hunt that could still set a best.
   expect @searches[Int(@chosen)].is_won or search.has_peeked or not tab.is_visible(css("#works"))

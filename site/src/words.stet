@@ -2,7 +2,7 @@
 import ./beat { Setting, ticks_per_beat }
 import ./cricket { Breed }
 import ./hunt { Hunt }
-import ./lantern { Finding }
+import ./lantern { Finding, Review }
 import ./outcome { Outcome, Shift, half_beat }
 import ./playback { Stage }
 import ./shelf { Shelf }
@@ -76,6 +76,14 @@ pub fn of_finding(finding: Finding) -> Text {
       shown = of_outcome(:shifted(miss.shift)).lower_ascii()
       "Not here. {of_setting(miss.setting)} would have been {expected}, not {shown}."
     }
+  }
+}
+
+pub fn of_review(review: Review) -> Text {
+  match review {
+    :pinned_down(nudges) =>
+      "Your results had pinned it down after {nudges.with_noun("nudge", "nudges")}."
+    :found_among(places) => "You found it with {of_places(places)}."
   }
 }
 

@@ -57,3 +57,4 @@ test "a nudge that leaves Garnet under a third of its swing is close to the spot
 expect against_click(-10, :garnet) == "now chirps 62 ms before each click"
 expect against_click(0, :garnet) == "chirps right on the click again"
 expect against_click(50, :garnet) == "now chirps midway between the clicks"
+expect of_review(:pinned_down(1)) == "Your results had pinned it down after 1 nudge."
