@@ -26,6 +26,9 @@ footer { max-width: 44rem; margin-inline: auto; font-size: 0.8rem; text-align: c
 .heading { outline: none; }
 .heading .row { min-height: 2rem; }
 
+/* A long count takes two lines within the row, so that it doesn't push the chart down. */
+#count { flex: 1; line-height: 1.1; text-align: end; }
+
 @media (max-width: 860px) {
   main { max-width: 40rem; gap: 0.4rem; padding: 0.4rem 0.6rem 1rem; }
 

@@ -1,7 +1,9 @@
 // What a phone shows at once, and what stays where it is.
 import test_tabs { BoundingBox, BrowserTab, css, wait }
 import ./cricket { Breed }
-import ./player { Earplugs, open_game, saved_spot, tap_square, text_of }
+import ./player {
+  Earplugs, aim, choose, open_game, open_long_hunt, saved_spot, tap_square, text_of, try_nudge,
+}
 import ./speaker { Speaker }
 
 with test_tabs, Speaker = Earplugs {}
@@ -22,8 +24,12 @@ fn open_phone(height: Int, has_touch_screen: Bool) -> BrowserTab {
 }
 
 fn expect_in_view(tab: BrowserTab, height: Int) {
-  boxes = tab.bounding_boxes(css(essentials))
-  expect boxes.size == 5 + tab.count(css(".reading button"))
+  expect_on_screen(tab, essentials, 5 + tab.count(css(".reading button")), height)
+}
+
+fn expect_on_screen(tab: BrowserTab, selector: Str, count: Int, height: Int) {
+  boxes = tab.bounding_boxes(css(selector))
+  expect boxes.size == count
   for box in boxes {
     expect 0.0 <= box.x and box.x + box.width <= 390.0
     expect 0.0 <= box.y and box.y + box.height <= F64(height)
@@ -50,7 +56,7 @@ test "a phone shows the trial, its verdict and the way on, with no scrolling bet
 }
 
 fn expect_nothing_covered(tab: BrowserTab) {
-  others = "h1, hgroup p, .sound button, nav, #detail, .heading, .controls, footer"
+  others = "h1, hgroup p, .sound button, nav, #detail, .lantern, .heading, .controls, footer"
   boxes = tab.bounding_boxes(css("{essentials}, {others}"))
   for i, box in boxes { expect not boxes[..i].any(earlier => earlier.overlaps(box)) }
   expect not tab.overflows_horizontally(css("html, header, .sound, .panel"))
@@ -108,4 +114,71 @@ test "on any narrow screen, the chart fills the width and stays put, and nothing
     expect_nothing_covered(tab)
     expect place_on_page(tab, "#chart") == chart
   })
+}
+
+// The two ends of the scrolling that shows both the chart and the lantern's button.
+type Scroll = to_button | to_chart
+
+test "a short phone that shows the chart and the lantern's button shows its words too" {
+  set_time_limit(120s)
+  tab = open_game(has_touch_screen: each(true, false))
+  tab.set_frame_rate(4)
+  tab.resize(390, 664)
+  button = tab.bounding_box("Light the lantern")
+  distance = match each(Scroll.all) {
+    :to_button => (button.y + button.height - 664.0).ceil()
+    :to_chart => tab.bounding_box(css("#chart")).y.floor()
+  }
+
+  tab.scroll_by(css("h1"), 0.0, distance)
+  wait(1s)
+  chart = tab.bounding_box(css("#chart"))
+  expect_on_screen(tab, "#chart, .lantern button, .lantern .muted", 4, 664)
+  tab.tap("Light the lantern")
+  for _ in 0..2 { tap_square(tab, 7, 6) }
+  wait(2s)
+  expect_on_screen(tab, "#chart, .lantern button, #places, #finding", 4, 664)
+  wait(5s)
+  tap_square(tab, 4, 6)
+  expect text_of(tab, "#places, #finding")
+    == "62 places left | Not here. Timing 35%, strength 6 would have been 17% ahead, not 13% behind."
+  expect_on_screen(tab, "#chart, .lantern button, #places, #finding", 4, 664)
+  expect tab.bounding_box(css("#chart")) == chart
+  expect text_of(tab, "#count") == "1 nudge and the lantern"
+}
+
+test "at any width, the lantern's words fit their room, and neither it nor the chart moves" {
+  set_time_limit(120s)
+  tab = open_game(has_touch_screen: each(true, false))
+  tab.set_frame_rate(4)
+  try_nudge(tab, 12, 10)
+  for width in [320, 390, 560, 860, 861, 1000, 1280, 1920] {
+    tab.resize(width, 800)
+    (chart, lantern) = (place_on_page(tab, "#chart"), place_on_page(tab, ".lantern"))
+    tab.click("Light the lantern")
+    for (timing, strength) in [(12, 6), (12, 1), (12, 10), (11, 9), (14, 10)] {
+      aim(tab, timing, strength)
+      expect place_on_page(tab, "#chart") == chart and place_on_page(tab, ".lantern") == lantern
+    }
+
+    expect text_of(tab, "#finding").ends_with("21% behind, not half a beat off.")
+    expect not tab.overflows_horizontally(css("html, .lantern, .lantern button"))
+    tab.click("Put it out")
+    expect place_on_page(tab, "#chart") == chart and place_on_page(tab, ".lantern") == lantern
+  }
+}
+
+test "the longest count doesn't move the chart when the lantern is lit, or at the win" {
+  set_time_limit(120s)
+  tab = open_long_hunt()
+  tab.set_frame_rate(4)
+  choose(tab, "Midnight")
+  for label in ["Peek inside", "Close it up"] { tab.click(label) }
+  tab.resize(each(320, 390, 861), 800)
+  chart = place_on_page(tab, "#chart")
+  tab.click("Light the lantern")
+  expect text_of(tab, "#count") == "239 nudges, the lantern and a peek"
+  expect place_on_page(tab, "#chart") == chart
+  try_nudge(tab, 8, 7)
+  expect tab.is_visible("Wind it up") and place_on_page(tab, "#chart") == chart
 }
