@@ -10,10 +10,11 @@ const browser = await openBrowser(process.env.SITE);
 after(() => browser.close());
 
 // Every cricket here has its spot at timing 12 and strength 6. `steps` runs in the page, and
-// `device` has the settings of `ear` to begin with.
-function listen(chosen, steps, device = {}) {
+// `device` has the settings of `ear` to begin with. `begun` replaces parts of some breeds' hunts.
+function listen(chosen, steps, device = {}, begun = {}) {
   const breeds = ["tin", "copper", "brass", "jade", "garnet", "midnight"];
-  const hunts = breeds.map((breed) => ({ cricket: { breed, swing: 6, lever: 2 }, tried: [] }));
+  const fresh = (breed) => ({ cricket: { breed, swing: 6, lever: 2 }, tried: [] });
+  const hunts = breeds.map((breed) => ({ ...fresh(breed), ...begun[breed] }));
   const shelf = JSON.stringify({ chosen, hunts });
   const save = `localStorage.clear(); localStorage.setItem("shelf", '${shelf}');`;
   const result = `(${steps})().then(async (marks) => ({ ...marks, ...(await ear.heard()) }))`;
@@ -260,4 +261,39 @@ for (const device of [{ block: 1024 }, { block: 1024, stallMs: 150 }, { block: 8
       assertBetween(40, heard.metronome[1].start - heard.drawn, 41 + device.block / 48);
     });
   }
+}
+
+// Soft nudges rule out the least, so trying them first gives the lantern the most to weigh.
+const allMisses = Array.from({ length: 240 }, (_, i) => ({
+  timing: i % 20,
+  strength: 1 + Math.floor(i / 20),
+})).filter(({ timing, strength }) => timing !== 8 || strength !== 7);
+
+// This alone goes by real time. The fastest of several lightings is the one least upset by a busy
+// machine, and the page's clock is charged three times that, as on a slower device.
+for (const [breed, label, beatMs] of [["midnight", "Midnight", 700], ["tin", "Tin", 800]]) {
+  test(`lighting ${label}'s lantern after 239 misses doesn't upset the rhythm`, async () => {
+    const steps = `async () => {
+      while (!document.querySelector("#chart")) await ear.settle();
+      await ear.press("${label}");
+      await ear.press("Turn sound on");
+      await ear.wait(1000);
+      let fastest = Infinity;
+      for (let round = 0; round < 5; round++) {
+        if (round > 0) await ear.press("Put it out");
+        const before = Date.now();
+        await ear.press("Light the lantern");
+        fastest = Math.min(fastest, Date.now() - before);
+      }
+      await ear.frame(3 * fastest);
+      await ear.wait(${4.5 * beatMs - 1000} - 3 * fastest);
+      return { places: document.querySelector("#places").textContent };
+    }`;
+    const hunt = { cricket: { breed, swing: 7, lever: 18 }, tried: allMisses };
+    const heard = await listen("jade", steps, {}, { [breed]: hunt });
+    const zero = heard.metronome[0].start;
+    assertTimes(heard.metronome, zero, beats(0, 4, beatMs));
+    assertTimes(heard.cricket, zero, beats(0, 4, beatMs));
+    assert.equal(heard.places, "1 place left");
+  });
 }
