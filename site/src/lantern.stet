@@ -51,7 +51,11 @@ pub fn places_left(breed: Breed, misses: [Miss]) -> List<Setting> {
     result.has(square) == (examine(breed, misses, square) == :possible)
   }
 
-  all_settings().filter(square => examine(breed, misses, square) == :possible)
+  narrowed(all_settings(), breed, misses)
+}
+
+fn narrowed(squares: [Setting], breed: Breed, misses: [Miss]) -> List<Setting> {
+  squares.filter(square => examine(breed, misses, square) == :possible)
 }
 
 pub fn review(breed: Breed, misses: [Miss]) -> Review {
@@ -63,16 +67,41 @@ pub fn review(breed: Breed, misses: [Miss]) -> Review {
   }
 
   var left = places_left(breed, [])
+
+  // There's more than one place to begin with.
+  prove left.has(Setting { timing: 0, strength: 3 })
+    and left.has(Setting { timing: 0, strength: 4 })
   for i, miss in misses {
-    left.retain(square => examine(breed, [miss], square) == :possible)
+    invariant left == places_left(breed, misses[..i]) and left.size != 1
+    invariant every fewer in 1..=i { places_left(breed, misses[..fewer]).size != 1 }
+
+    proof one_more_miss(breed, misses, i, all_settings())
+    left = narrowed(left, breed, [miss])
     if left.size == 1 { return :pinned_down(i + 1) }
   }
 
   :found_among(left.size)
 }
 
+// Each miss has only to be tried against the places that the earlier ones left.
+proof fn one_more_miss(breed: Breed, misses: [Miss], i: Int, squares: [Setting]) {
+  require 0 <= i < misses.size
+
+  claim narrowed(squares, breed, misses[..i + 1])
+    == narrowed(narrowed(squares, breed, misses[..i]), breed, [misses[i]])
+
+  if squares.size > 0 { one_more_miss(breed, misses, i, squares[..squares.size - 1]) }
+}
+
 pub proof fn the_spot_always_glows(search: Hunt) {
   claim places_left(search.cricket.breed, search.misses()).has(search.cricket.quiet_spot())
+}
+
+// The breed and the misses are all that the lantern is told.
+pub proof fn the_same_chart_tells_it_the_same(one: Hunt, other: Hunt) {
+  require not one.is_won() and not other.is_won() and one.marks() == other.marks()
+
+  claim one.misses() == other.misses()
 }
 
 // A result that was kept back may arrive after a later one of another tab's, so order doesn't
