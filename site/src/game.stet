@@ -66,7 +66,7 @@ task bring_out_cricket {
   @is_peeking = false
   chosen = @current.cricket
   if @current.is_won() {
-    @aim = chosen.quiet_spot()
+    aim_at(chosen.quiet_spot())
     play(playback.nudged(chosen, @aim), from: trial_ticks)
   } else {
     play(playback.left_alone(chosen))
