@@ -45,10 +45,10 @@ is reloaded. A tab that's already open shows the same notice, but begins the new
 that it has. The next save keeps the old text in the browser's storage as "shelf.unread", though the
 page can't restore it.
 
-At 860 px or less, the result sits right under the chart, and the count, the hint and the sliders
-come after it. So a phone of 390 by 800 shows the cricket, the tape, the chart, the color wheel, the
-verdict and its button without scrolling, and one of 390 by 664 shows them from one scroll position.
-The lantern comes right after the result, and the shorter phone shows it together with the chart.
+At 860 px or less, the result sits right under the chart, and the lantern, the count, the hint and
+the sliders come after it. So a phone of 390 by 800 shows the cricket, the tape, the chart, the
+color wheel, the verdict and its button without scrolling, and one of 390 by 664 shows them from one
+scroll position. Wherever the chart and the lantern's button both show, so do the lantern's words.
 
 ## The lantern
 
@@ -88,10 +88,19 @@ when it reaches that tab's chart.
 - A hunt is won just when a nudge that was tried brought quiet. Until then the chart is given just
   the squares that were tried, and afterward all 240. No nudge counts twice, or after the win.
 - Keeping a new nudge back during its trial leaves the hunt looking just as it did before.
-- A breed's best is its shortest win without a peek, and never gets worse. A peek after the win is
-  free.
+- A breed's best is its shortest win without a peek or the lantern, and never gets worse. Either is
+  free once the winning nudge has been made, and only winding up forgets that the lantern was used.
 - Winding up moves the spot and starts a fresh hunt, but never throws away one that's under way.
-- A nudge, a peek or a winding reaches the hunt that it names, and leaves the other five alone.
+- A nudge, a peek, a winding or the lantern reaches the hunt that it names, and leaves the other
+  five alone. Lighting it or putting it out changes no cricket, nudge or best.
+- The real spot is always among the lantern's places, and more misses never bring a place back.
+- The lantern is told only the breed and the misses, and two unwon hunts with the same chart have
+  the same misses.
+- A square is called too near the edge just at strengths 1, 2, 11 and 12. Any other is dark only for
+  a miss on the chart that really rules it out, and the outcome that's given is that trial's own.
+  That every such square is dark, and that the miss is the earliest, are only tested.
+- A review gives the first miss that left the lantern one place, or else the number that it had
+  left.
 - Simulating and measuring a trial never panics.
 
 It's also proved that the page sends a sound to the speaker only after looking in storage for the
@@ -106,6 +115,9 @@ the right amount. Nor do they say that it has settled by the last beat, which re
 
 - In all 230,400 trials, the rhythm has settled by the last beat, and each shift is within 3% of a
   beat of this oscillator's exact solution.
+- The lantern searches by a table, which has the true outcome of all 230,400 trials. Its
+  places, explanations and reviews match a plain version that runs each trial, in 48 hunts of up to
+  239 misses.
 - The shifts go once round the wheel on a ring two squares out from every spot.
 - The hints for Tin, Copper, Brass, Jade and Garnet are true of every spot.
 - The page paints each square with its shift's color, and all 100 colors stay distinct on a screen.
@@ -117,12 +129,17 @@ the right amount. Nor do they say that it has settled by the last beat, which re
   frames of up to 200 ms. A frame of over 250 ms pauses the rhythm, as a hidden tab does.
 - After the audio clock has stalled for up to 2 seconds, the sound trails the picture by at most
   half a second beyond its usual latency.
+- Lighting the lantern after 239 misses drops no beat, though it's charged three times the time that
+  it really took.
 - Which tabs are heard. A plain model checks that for three tabs, through mutes, nudges, reloads,
   damaged saves and full storage. Muting never changes the saved game.
 - No move replaces an unreadable save without the notice. The compiler checks that, Mute apart, all
   writes to storage go through one function. That it looks first is tested.
 - The controls act on the cricket that's out, and each nudge is saved as it's made. A plain model
-  checks that for all six crickets, in two tabs, through reloads.
+  checks that for all six crickets, in two tabs, through reloads, along with what glows and the
+  review.
+- The lantern's words, which square they're about, and what's put in a screen reader's live regions.
+  The chart stays put under them, at eight widths from 320 to 1920 px.
 - Spots are hidden at random, and saving works.
 - A phone shows what's listed above at each stage of a trial, for every cricket. At several widths
   up to 860 px, the chart stays put, nothing overlaps, and the page says all that a wide one does.
@@ -137,11 +154,14 @@ mute.tests, and the script that listens is in test/.
 
 | Part | Files |
 |-|-|
-| The simulation | beat, cricket, movement, trial, outcome |
-| The game's rules | hunt, shelf, playback |
+| The simulation | beat, cricket, movement, trial, outcome, forecast |
+| The game's rules | hunt, shelf, playback, lantern |
 | Color, motion, sound and words, as plain functions | wheel, pose, score, words |
 | State, time and the speaker | game, cues, speaker |
-| Views | app, picker, scene, toy, works, tape, chart, controls, reading |
+| Views | app, picker, scene, toy, works, tape, chart, controls, reading, lantern_bar |
+
+The lantern's table is a constant in forecast. A fresh build says that it's slow to work out, and
+takes about a second longer. It adds 8 KB to the download, and saves a long hunt some 14,000 trials.
 
 The page uses Stet's look, icons and tabs. It leaves out shortcuts, since its only keys belong to
 the focused chart, and tooltips, since each square's SVG title is already both its tip and its name
