@@ -11,6 +11,14 @@ It's written in Stet, whose pages are experimental, and it has been tried only i
     stet prove
     stet release        # writes the site to site/dist
 
+## Open question
+
+**Should a quick trial say so when its cricket hasn't quite settled?** In one miss in five, and never
+for Tin, the last chirp of the four beats isn't yet at the settled shift. It's usually 1 to 3 points
+off, and at worst 16, close to the spot. A square has to have one color, so the verdict is still the
+settled shift, which the chirps that carry on soon reach. The tape shows the chirps as they sounded,
+so its last dot can differ from the square, and nothing on the page explains that.
+
 ## Limits
 
 - **A trial doesn't wait for a slow speaker.** If the audio isn't running by the first frame, the
@@ -24,8 +32,8 @@ It's written in Stet, whose pages are experimental, and it has been tried only i
 
 - Click a square to nudge the cricket. A finger aims with one tap and nudges with a second. The
   sliders work too, and so do the arrow keys and Enter on the chart.
-- Listen for eight beats, or skip to the result. The square's color and its arrow both give the
-  shift.
+- Listen for eight beats, or four with **Quick trials**, or skip to the result. The square's color
+  and its arrow both give the shift.
 - The page opens silent. The sound starts with your first nudge, or with **Turn sound on**.
 - **Mute** silences every tab, and lasts through reloads until you turn the sound on. That starts
   the sound in just that tab, and the others start at their next nudge. If the browser can't save
@@ -49,6 +57,25 @@ At 860 px or less, the result sits right under the chart, and the lantern, the c
 the sliders come after it. So a phone of 390 by 800 shows the cricket, the tape, the chart, the
 color wheel, the verdict and its button without scrolling, and one of 390 by 664 shows them from one
 scroll position. Wherever the chart and the lantern's button both show, so do the lantern's words.
+
+A cricket's tab holds all of its words, at any width.
+
+## Quick trials
+
+With **Quick trials** on, a trial ends after four beats, at the same tempo and with the nudge at the
+same moment. The verdict, the color, the count, the lantern's places and a win all come then, as the
+square's ring fills and the tape's pen stops. After a miss the cricket and the click carry on, and
+after a win the click stops.
+
+- A square has the same result in either kind of trial. A quick one counts as one nudge, and its hunt
+  can set a best.
+- It's off at first. It's one choice for all six crickets, which the tabs share, and it lasts through
+  reloads and winding up. It's saved apart from the game, so it outlasts a damaged save too.
+- A trial takes its length when the nudge is made, even on a square that has been tried, and keeps
+  it. Changing the choice never loses a nudge or a best, or upsets the rhythm.
+- Skipping goes straight to the settled rhythm, in either kind of trial.
+- The tape is always eight beats wide. A quick win leaves its pen at four, and a hushed cricket
+  that's brought out later shows all eight.
 
 ## The lantern
 
