@@ -2,12 +2,20 @@
 import ./beat { Setting, ticks_per_beat }
 import ./cricket { Cricket }
 import ./outcome { Outcome, measure }
-import ./trial { Recording, outcome_of, trial_ticks }
+import ./trial { Recording, outcome_of, trial_beats }
+
+// How long the player waits for the verdict. A twisted cricket may not have settled in four beats,
+// so a quick trial is still recorded and measured in full, and plays on after its verdict.
+pub table Length | beats: Size {
+  full           | trial_beats
+  quick          | 4
+}
 
 pub type Playback {
   pub readonly cricket: Cricket,
   pub readonly setting: Setting?,
   pub readonly recording: Recording,
+  pub readonly length: Length,
 }
   // What's drawn and heard is the very trial that the chart measures for this square.
   claim if @setting is some(setting) {
@@ -23,13 +31,13 @@ pub fn Stage.is_under_way(self) -> Bool { self is :waiting | :recovering }
 pub fn left_alone(cricket: Cricket) -> Playback {
   claim result.cricket == cricket and result.setting is none
 
-  Playback { cricket, setting: none, recording: trial.undisturbed() }
+  Playback { cricket, setting: none, recording: trial.undisturbed(), length: :full }
 }
 
-pub fn nudged(cricket: Cricket, setting: Setting) -> Playback {
-  claim result.cricket == cricket and result.setting == setting
+pub fn nudged(cricket: Cricket, setting: Setting, length: Length = :full) -> Playback {
+  claim result.cricket == cricket and result.setting == setting and result.length == length
 
-  Playback { cricket, setting, recording: trial.record(cricket, setting) }
+  Playback { cricket, setting, recording: trial.record(cricket, setting), length }
 }
 
 pub fn Playback.tick_ms(self) -> F64 {
@@ -41,24 +49,30 @@ pub fn Playback.tick_ms(self) -> F64 {
 
 pub fn Playback.nudge_tick(self) -> Size? { trial.nudge_tick(try @setting) }
 
+pub fn Playback.end_tick(self) -> Size {
+  claim result == if @length == :quick { 400 } else { 800 }
+
+  @length.beats * ticks_per_beat
+}
+
 pub fn Playback.stage_at(self, tick: Size) -> Stage {
   claim (result == :idle) == (@setting is none)
 
   // The verdict comes when the trial ends, and it's the outcome that the chart gets.
   claim if @setting is some(setting) {
     (result == :waiting) == (tick < trial.nudge_tick(setting))
-      and (result == :over(outcome_of(@cricket, setting))) == (tick >= trial_ticks)
-      and result.is_under_way() == (tick < trial_ticks)
+      and (result == :over(outcome_of(@cricket, setting))) == (tick >= @end_tick())
+      and result.is_under_way() == (tick < @end_tick())
   }
 
   nudged_at = @nudge_tick() else return :idle
   if tick < nudged_at { return :waiting }
-  if tick < trial_ticks { :recovering } else { :over(measure(@recording.chirps, nudged_at)) }
+  if tick < @end_tick() { :recovering } else { :over(measure(@recording.chirps, nudged_at)) }
 }
 
 // The metronome runs to the end of the trial, in case the cricket recovers, and then stops too.
 pub fn Playback.is_hushed_at(self, tick: Size) -> Bool {
-  claim result == (tick >= trial_ticks and @setting == @cricket.quiet_spot())
+  claim result == (tick >= @end_tick() and @setting == @cricket.quiet_spot())
 
   @stage_at(tick) == :over(:quiet)
 }

@@ -48,7 +48,7 @@ pub proof fn the_spot_brings_quiet(playback: Playback, tick: Size) {
 
   require playback.setting == spot and tick > trial.nudge_tick(spot)
 
-  claim every sound in sounds_at(playback, tick) { sound == :click and tick < trial.trial_ticks }
+  claim every sound in sounds_at(playback, tick) { sound == :click and tick < playback.end_tick() }
 }
 
 // Each sound comes from its own side of the picture, which makes their order easier to hear.

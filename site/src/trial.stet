@@ -1,5 +1,5 @@
-// A trial is eight beats of the clockwork: one or two that are settled, a nudge, and the recovery.
-// The sound, the drawings and the chart all come from the one recording that's made here.
+// A full trial is eight beats of the clockwork: one or two that are settled, a nudge, and the
+// recovery. The sound, the drawings and the chart all come from the one recording that's made here.
 import ./beat { Setting, ticks_per_beat }
 import ./cricket { Cricket }
 import ./movement { Movement, after_nudge, settled_at, slowest_speed }
