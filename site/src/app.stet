@@ -5,6 +5,7 @@ import ./controls { Controls }
 import ./cues
 import ./game
 import ./lantern_bar { LanternBar }
+import ./pace
 import ./picker { Picker }
 import ./reading { Reading }
 import ./scene { Scene }
@@ -18,8 +19,9 @@ with Speaker = WebAudio {}
 // Nothing can play a sound without going by the check of Mute.
 claim never uses Speaker.play except [cues.send]
 
-// Apart from Mute, every write goes by the function that first checks for an unreadable save.
-claim never uses Storage.set except [game.save, cues.mute, cues.turn_on]
+// Apart from Mute and Quick trials, which have keys of their own, every write goes by the function
+// that first checks for an unreadable save.
+claim never uses Storage.set except [game.save, cues.mute, cues.turn_on, pace.set_quick]
 
 view Page() {
   <main class="dark" tabindex="-1">

@@ -2,7 +2,6 @@
 import ./beat { Setting, Strength, Timing, all_settings, strengths, ticks_per_timing, timings }
 import ./game
 import ./hunt { Mark }
-import ./trial { trial_ticks }
 import ./wheel
 import ./words
 
@@ -118,8 +117,8 @@ view Countdown(setting: Setting) {
     class="countdown"
     r="8"
     transform="{placement(setting)} rotate(-90)"
-    pathLength={trial_ticks}
-    stroke-dasharray="{game.tick} {trial_ticks}"
+    pathLength={game.playing.end_tick()}
+    stroke-dasharray="{game.tick} {game.playing.end_tick()}"
   />
 }
 

@@ -1,6 +1,8 @@
-// The sliders and the button, which do the same job as a click on the chart.
+// The sliders and the button, which do the same job as a click on the chart, and the choice of quick
+// trials.
 import ./beat { Setting, strengths, timings }
 import ./game
+import ./pace
 
 pub view Controls() {
   <div class="controls">
@@ -26,6 +28,10 @@ pub view Controls() {
         value={game.aim.strength}
         on.input={game.aim_at(Setting { ..game.aim, strength: value })}
       />
+    </label>
+    <label class="quick">
+      <input type="checkbox" checked={pace.is_quick} on.change={pace.set_quick(checked)}/>
+      "Quick trials"
     </label>
     <button class="primary" on.click={game.nudge()}>"Nudge"</button>
   </div>

@@ -1,7 +1,6 @@
 import test_tabs { open_tab, wait }
 import ./cricket { Breed }
-import ./score { Sound }
-import ./player { Earplugs, choose, is_heard, open_game, start_nudge, text_of }
+import ./player { Earplugs, choose, is_heard, open_game, start_nudge, text_of, times_of }
 
 with test_tabs, Speaker = Earplugs {}
 
@@ -14,10 +13,6 @@ table Example | timing: Int | strength: Int | beat_ms: Int | shift: Int | words:
   jade        | 5           | 9             | 780          | 22         | "172 ms after"
   garnet      | 10          | 4             | 620          | -23        | "143 ms before"
   midnight    | 3           | 7             | 700          | 27         | "189 ms after"
-}
-
-fn times_of(is_wanted: fn(Sound) -> Bool) -> List<F64> {
-  Speaker.play.calls.filter(call => is_wanted(call.args.sound)).map(call => call.args.at_ms)
 }
 
 test "the chirps that are played trail the clicks by the shift that's shown" {

@@ -4,6 +4,7 @@ import ./beat { Setting }
 import ./cricket { Breed, hiding_places }
 import ./cues
 import ./lantern { Finding }
+import ./pace
 import ./playback { Playback }
 import ./shelf { Shelf }
 import ./trial { trial_ticks }
@@ -67,7 +68,11 @@ task bring_out_cricket {
   chosen = @current.cricket
   if @current.is_won() {
     aim_at(chosen.quiet_spot())
-    play(playback.nudged(chosen, @aim), from: trial_ticks)
+
+    // If it's this tab's trial that has just won, the tape stays as that trial left it.
+    is_own_win = @playing.cricket == chosen and @playing.setting == @aim
+    length = if is_own_win { @playing.length } else { :full }
+    play(playback.nudged(chosen, @aim, length), from: trial_ticks)
   } else {
     play(playback.left_alone(chosen))
   }
@@ -119,6 +124,7 @@ pub fn examine(square: Setting) -> Finding {
   lantern.examine(@current.cricket.breed, @misses, square)
 }
 
+// Even a quick trial skips to the end of its recording, where the rhythm has settled.
 pub fn skip_to_result() {
   if @stage.is_under_way() { jump_to(trial_ticks) }
 }
@@ -131,7 +137,7 @@ pub fn nudge() {
   if @current.is_won() and not was_won { return }
   (nudged, setting) = (@current.cricket, @aim)
   @is_new_nudge = not @current.tried.has(setting)
-  play(playback.nudged(nudged, setting))
+  play(playback.nudged(nudged, setting, pace.next_length()))
   save(it => it.note(nudged, setting))
 }
 

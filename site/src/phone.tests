@@ -182,3 +182,21 @@ test "the longest count doesn't move the chart when the lantern is lit, or at th
   try_nudge(tab, 8, 7)
   expect tab.is_visible("Wind it up") and place_on_page(tab, "#chart") == chart
 }
+
+test "Quick trials covers no other control, and takes no row of its own on a phone" {
+  set_time_limit(120s)
+  tab = open_game(has_touch_screen: each(true, false))
+  tab.set_frame_rate(4)
+  aim(tab, 19, 12)
+  for width in [320, 390, 560, 561, 860, 861, 1080, 1081, 1280] {
+    tab.resize(width, 560)
+    boxes = tab.bounding_boxes(css(".controls > *"))
+    for i, box in boxes { expect not boxes[..i].any(earlier => earlier.overlaps(box)) }
+    expect not tab.overflows_horizontally(css("html, .controls, .controls .quick"))
+    [timing, strength, quick, button] = boxes else panic("there are four controls")
+    expect timing.height == strength.height
+    if width <= 560 {
+      expect button.y <= quick.y and quick.y + quick.height <= button.y + button.height
+    }
+  }
+}

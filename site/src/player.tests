@@ -22,6 +22,10 @@ pub fn is_heard() -> Bool {
   Speaker.play.calls.size > played
 }
 
+pub fn times_of(is_wanted: fn(Sound) -> Bool) -> List<F64> {
+  Speaker.play.calls.filter(call => is_wanted(call.args.sound)).map(call => call.args.at_ms)
+}
+
 fn saved_hunt(breed: Str, swing: Int, lever: Int) -> Text {
   json.fill(`{"cricket":{"breed":?,"swing":?,"lever":?},"tried":[]}`, breed, swing, lever)
 }

@@ -23,11 +23,12 @@ fn wave(recording: Recording) -> Text {
 }
 
 pub view Tape() {
-  live pen = if game.stage == :idle { trial_ticks } else { min(game.tick, trial_ticks) }
+  live end = game.playing.end_tick()
+  live pen = if game.stage == :idle { @end } else { min(game.tick, @end) }
   live nudge_tick = game.playing.nudge_tick() else trial.nudge_tick(game.aim)
   live ghost = wave(trial.undisturbed())
   live trace = wave(game.playing.recording)
-  live chirps = game.playing.recording.chirps.filter(chirp => chirp <= @pen)
+  live chirps = game.playing.recording.chirps.filter(chirp => chirp <= @pen and chirp < @end)
 
   <svg
     id="tape"

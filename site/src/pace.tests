@@ -1,0 +1,201 @@
+// Quick trials, as the page plays them.
+import test_tabs { BrowserTab, css, open_tab, wait }
+import ./player {
+  Earplugs, aim, choose, open_game, open_long_hunt, start_nudge, text_of, tile, times_of, try_nudge,
+}
+import ./speaker { Speaker }
+
+with test_tabs, Speaker = Earplugs {}
+
+fn open_quick_game() -> BrowserTab {
+  tab = open_game()
+  tab.click("Quick trials")
+  tab
+}
+
+// When each chirp and each click sounded, in milliseconds from the first click.
+fn rhythm() -> (List<Int>, List<Int>) {
+  clicks = times_of(sound => sound is :click)
+  chirps = times_of(sound => sound is :chirp(_, _))
+  (
+    chirps.map(at => (at - clicks[0]).round().to_int_clamped()),
+    clicks.map(at => (at - clicks[0]).round().to_int_clamped()),
+  )
+}
+
+// How far the tape is written. A beat is 55 wide, and the first click is at 56.
+fn pen(tab: BrowserTab) -> Text? { tab.attribute(css("#written rect"), "width") }
+
+test "an older save opens with no notice, and plays trials of eight beats" {
+  tab = open_game()
+  wait(1s)
+  expect not tab.is_visible(css(".alert")) and not tab.is_checked("Quick trials")
+  start_nudge(tab, 7, 6)
+  wait(6300ms)
+  expect text_of(tab, "#verdict") == "Listen…"
+  wait(200ms)
+  expect text_of(tab, "#verdict") == "13% behind" and pen(tab) == "496"
+}
+
+test "a quick miss has all its results after four beats, and the rhythm carries on" {
+  tab = open_quick_game()
+  tab.click("Light the lantern")
+  start_nudge(tab, 7, 6)
+  canceled = Speaker.cancel.calls.size
+  wait(3100ms)
+  expect text_of(tab, "#verdict") == "Listen…" and text_of(tab, "#places") == "160 places left"
+  expect tab.count(css(".tile")) == 0 and text_of(tab, "#count") == "0 nudges and the lantern"
+  expect tab.attribute(css(".countdown"), "pathLength") == "400"
+  (filled, whole) = (tab.attribute(css(".countdown"), "stroke-dasharray") else "").cut(' ')
+  expect filled.to_int() is some(385..=387) and whole == "400"
+  wait(200ms)
+  expect text_of(tab, "#verdict") == "13% behind" and text_of(tab, "#places") == "62 places left"
+  expect tab.count(tile(7, 6)) == 1 and text_of(tab, "#count") == "1 nudge and the lantern"
+  expect tab.count(css(".chirp")) == 4 and tab.count(css(".countdown")) == 0
+  wait(1s)
+  expect rhythm() == ([0, 800, 1704, 2504, 3304, 4104], [0, 800, 1600, 2400, 3200, 4000])
+  expect tab.count(css(".chirp")) == 4 and pen(tab) == "276"
+  expect Speaker.cancel.calls.size == canceled
+}
+
+test "a quick trial can be skipped, and a quick win stops the click and sets a best" {
+  tab = open_quick_game()
+  try_nudge(tab, 7, 6)
+  expect text_of(tab, "#verdict") == "13% behind" and pen(tab) == "276"
+  aim(tab, 12, 6)
+  earlier = times_of(sound => sound is :click).size
+  tab.click("Nudge")
+  wait(3100ms)
+  expect text_of(tab, "#verdict") == "Listen…" and tab.count(css(".tile")) == 1
+  expect text_of(tab, "[aria-selected=true]") == "Tin Chirping" and not tab.is_visible("Wind it up")
+  wait(200ms)
+  expect text_of(tab, "#verdict") == "Quiet, at last."
+  expect text_of(tab, "[aria-selected=true]") == "Tin Best: 2 nudges"
+  expect text_of(tab, "#places") == "You found it with 62 places left."
+  wait(5s)
+  clicks = times_of(sound => sound is :click)[earlier..]
+  expect clicks.size == 4 and (clicks[3] - clicks[0]).is_near(2400.0, 0.01)
+  expect pen(tab) == "276"
+  tab.click("Wind it up")
+  expect tab.is_checked("Quick trials") and pen(tab) == "496"
+}
+
+test "the choice lasts through a reload, and holds for every tab, cricket and repeat" {
+  set_time_limit(120s)
+  first = open_quick_game()
+  first.reload()
+  second = open_tab("/")
+  expect first.is_checked("Quick trials") and second.is_checked("Quick trials")
+  tab = if each(true, false) { first } else { second }
+  choose(tab, "Midnight")
+  for _ in 0..2 {
+    start_nudge(tab, 3, 4)
+    wait(2700ms)
+    expect text_of(tab, "#verdict") == "Listen…"
+    wait(200ms)
+    expect text_of(tab, "#verdict") == "14% behind" and text_of(tab, "#count") == "1 nudge"
+  }
+}
+
+test "a trial that's under way keeps its length, whichever tab changes the choice" {
+  set_time_limit(120s)
+  tab = open_game()
+  chooser = if each(true, false) { tab } else { open_tab("/") }
+  start_nudge(tab, 17, 6)
+  wait(1s)
+  chooser.click("Quick trials")
+  wait(5300ms)
+  expect text_of(tab, "#verdict") == "Listen…" and tab.is_checked("Quick trials")
+  wait(200ms)
+  expect text_of(tab, "#verdict") == "12% ahead"
+  start_nudge(tab, 11, 6)
+  wait(1s)
+  chooser.click("Quick trials")
+  for pause in [2300ms, 3700ms] {
+    wait(pause)
+    expect text_of(tab, "#verdict") == "23% behind" and text_of(tab, "#count") == "2 nudges"
+  }
+}
+
+test "a cricket that hasn't settled in four beats gets its usual color, and goes on settling" {
+  tab = open_quick_game()
+  choose(tab, "Midnight")
+  start_nudge(tab, 8, 6)
+  wait(2900ms)
+  expect text_of(tab, "#verdict") == "22% behind"
+  expect tab.name_of(tile(8, 6)) == "Timing 40%, strength 6: 22% behind"
+  wait(1600ms)
+  expect rhythm().0 == [0, 700, 1225, 1680, 2275, 2954, 3654, 4354]
+  expect tab.count(css(".chirp")) == 5
+}
+
+test "a chirp on the fifth click is past the end of a quick trial's tape" {
+  tab = open_quick_game()
+  try_nudge(tab, 12, 5)
+  expect text_of(tab, "#verdict") == "In step" and tab.count(css(".chirp")) == 4
+}
+
+test "changing the choice never upsets the rhythm, before a verdict or after it" {
+  set_time_limit(120s)
+  tab = if each(true, false) { open_quick_game() } else { open_game() }
+  other = open_tab("/")
+  start_nudge(tab, 7, 6)
+  canceled = Speaker.cancel.calls.size
+  for turn in 0..15 {
+    wait(500ms)
+    [tab, other][turn % 2].click("Quick trials")
+  }
+
+  (chirps, clicks) = rhythm()
+  expect clicks == List.filled_by(10, beat => 800 * beat)
+  expect chirps == clicks.map(click => if click < 1600 { click } else { click + 104 })
+  expect Speaker.cancel.calls.size == canceled
+}
+
+// Until something is saved, each tab has crickets of its own.
+test "choosing in one new tab doesn't upset the rhythm in another" {
+  (listener, chooser) = (open_tab("/"), open_tab("/"))
+  listener.click("Turn sound on")
+  wait(1300ms)
+  chooser.click("Quick trials")
+  wait(2s)
+  expect listener.is_checked("Quick trials") and rhythm().1 == [0, 800, 1600, 2400]
+}
+
+test "changing the choice leaves the saved game as it was, even one that can't be read" {
+  tab = open_long_hunt()
+  if each(false, true) { tab.store(:local, "shelf", "damaged") }
+  before = tab.stored(:local, "shelf")
+  for is_on in [true, false] {
+    tab.click("Quick trials")
+    expect tab.is_checked("Quick trials") == is_on and tab.stored(:local, "shelf") == before
+  }
+}
+
+test "a tab that wasn't told of the choice follows it at its next nudge" {
+  tab = open_game()
+  tab.store(:local, "quick-trials", "true", is_heard: false)
+  start_nudge(tab, 7, 6)
+  wait(3300ms)
+  expect text_of(tab, "#verdict") == "13% behind" and tab.is_checked("Quick trials")
+}
+
+test "the choice works in its own tab when nothing can be saved" {
+  tab = open_game()
+  tab.set_storage_full(true)
+  tab.click("Quick trials")
+  start_nudge(tab, 7, 6)
+  wait(3300ms)
+  expect text_of(tab, "#verdict") == "13% behind" and tab.is_checked("Quick trials")
+}
+
+test "a choice that can't be read is off, and costs no game" {
+  tab = open_long_hunt()
+  tab.store(:local, "quick-trials", "damaged")
+  tab.reload()
+  expect not tab.is_checked("Quick trials") and not tab.is_visible(css(".alert"))
+  expect text_of(tab, "[aria-selected=true]") == "Tin Best: 1 nudge"
+  tab.click("Quick trials")
+  tab.reload()
+  expect tab.is_checked("Quick trials")
+}
