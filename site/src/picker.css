@@ -1,3 +1,5 @@
+nav { container-type: inline-size; }
+
 nav :global([role=tablist]) {
   display: grid;
   grid-template-columns: repeat(6, minmax(0, 1fr));
@@ -33,14 +35,26 @@ nav :global([aria-selected=true]) { border-color: var(--brass); background: var(
 }
 
 .hushed { background: var(--ink); color: var(--metal); }
-.name { display: grid; text-align: start; line-height: 1.25; }
+.name { display: grid; text-align: start; line-height: 1.25; white-space: normal; }
 small { color: var(--muted-foreground); font-weight: 400; }
+
+/* A long best has no room beside the token here, so it gets the whole width of its tab. A short
+   window narrows the page too, so this goes by the row's own width. */
+@media (width > 860px) {
+  @container (width < 70rem) {
+    nav :global([role=tab]) { display: grid; grid-template-columns: auto 1fr; gap: 0 0.4rem; padding: 0.35rem 0.5rem; text-align: start; }
+    .token { width: 1.25rem; height: 1.25rem; }
+    .token :global(svg) { width: 0.75rem; height: 0.75rem; }
+    .name { display: contents; }
+    small { grid-column: 1 / -1; font-size: 0.75rem; }
+  }
+}
 
 @media (max-width: 860px) {
   nav :global([role=tablist]) { gap: 0.2rem; }
   nav :global([role=tab]) { flex-direction: column; gap: 0.15rem; padding: 0.2rem 0; font-size: 0.7rem; }
   .token { width: 1.5rem; height: 1.5rem; }
-  .name { text-align: center; white-space: normal; }
+  .name { text-align: center; }
 
   /* A best may take two lines, and room is kept for both so that a win doesn't move the chart. */
   small { min-height: 2lh; font-size: 0.65rem; line-height: 0.8125rem; }
