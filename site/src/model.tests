@@ -15,7 +15,16 @@ type Side = left | right
 
 // With so few squares to aim at, the same one often comes twice.
 type Aim = softest | hardest | spot
-type Step = pick(Breed) | nudge(Aim) | finish | toggle_peek | toggle_lantern | wind_up | reload
+
+type Step =
+  | pick(Breed)
+  | nudge(Aim)
+  | finish
+  | toggle_peek
+  | toggle_lantern
+  | toggle_quick
+  | wind_up
+  | reload
 
 data Search {
   spot: Setting,
@@ -43,11 +52,16 @@ fn Search.places_after(self, breed: Breed, misses: [Setting]) -> List<Setting> {
 }
 
 // A trial of a new square has counted already, but its own tab doesn't show that until it ends.
-data Trial { setting: Setting, is_new: Bool, earlier_best: Int? }
+data Trial { setting: Setting, is_new: Bool, earlier_best: Int?, beats: Int }
 
 // `trials` has what each tab is playing. The page hides each spot at random, so that's the one
 // thing that the model reads from the save.
-data Model { chosen: Breed = :tin, searches: List<Search>, trials: List<Trial?> = [none, none] }
+data Model {
+  chosen: Breed = :tin,
+  searches: List<Search>,
+  trials: List<Trial?> = [none, none],
+  is_quick: Bool = false,
+}
 
 fn Model.shown(self, side: Side, breed: Breed) -> Search {
   search = @searches[Int(breed)]
@@ -60,7 +74,7 @@ fn Model.shown(self, side: Side, breed: Breed) -> Search {
 fn Model.start_trial(edit self, side: Side, setting: Setting) {
   edit search = @searches[Int(@chosen)]
   is_new = not search.is_won and not search.tried.has(setting)
-  trial = Trial { setting, is_new, earlier_best: search.best }
+  trial = Trial { setting, is_new, earlier_best: search.best, beats: if @is_quick { 4 } else { 8 } }
   if is_new { search.tried.push(setting) }
   if is_new and setting == search.spot {
     search.is_won = true
@@ -111,6 +125,10 @@ fn Model.take_step(edit self, tab: BrowserTab, side: Side, step: Step) {
       tab.click(if was.is_lit { "Put it out" } else { "Light the lantern" })
       @searches[at].is_lit = not was.is_lit
       if not was.is_lit and not was.is_won { @searches[at].was_lit = true }
+    }
+    :toggle_quick => {
+      tab.click("Quick trials")
+      @is_quick = not @is_quick
     }
     :wind_up => if looked_won {
       tab.click("Wind it up")
@@ -168,6 +186,11 @@ fn Model.compare(self, tab: BrowserTab, side: Side) {
   expect text_of(tab, "#places")
     == if search.is_won { search.review(@chosen) } else if is_shining { left } else { "" }
 
+  expect tab.is_checked("Quick trials") == @is_quick
+  if @trials[Int(side)] is some(trial) {
+    expect tab.attribute(css(".countdown"), "pathLength") == "{100 * trial.beats}"
+  }
+
   // Nobody sees inside during a hunt that could still set a best.
   expect @searches[Int(@chosen)].is_won or search.has_peeked or not tab.is_visible(css("#works"))
 
@@ -191,7 +214,7 @@ fn play(steps: [(Side, Step)]) {
 test "the page agrees with a plain model of its rules" {
   set_time_limit(120s)
   first = each(Breed.all)
-  var rng = random.new(Int(first))
+  var rng = random.new(Int(first)), toggles = random.new(100 + Int(first))
   var steps: List<(Side, Step)> = [(:left, :pick(first))]
   for _ in 0..70 {
     step: Step = match rng.below(14) {
@@ -205,6 +228,7 @@ test "the page agrees with a plain model of its rules" {
     }
 
     steps.push((Side.all[rng.below(2)], step))
+    if toggles.below(8) == 0 { steps.push((Side.all[toggles.below(2)], :toggle_quick)) }
   }
 
   play(steps)
