@@ -1,5 +1,5 @@
-// The sliders and the button, which do the same job as a click on the chart, and the choice of quick
-// trials.
+// The sliders and the button, which do the same job as a click on the chart, and the choice of
+// quick trials.
 import ./beat { Setting, strengths, timings }
 import ./game
 import ./pace

@@ -1,6 +1,6 @@
 // What's heard at each tick, and the pure tones that each sound is made of.
-import ./beat { Strength, strengths, ticks_per_beat }
-import ./cricket { Breed }
+import ./beat { Setting, Strength, strengths, ticks_per_beat }
+import ./cricket { Breed, Cricket }
 import ./playback { Playback }
 import ./trial
 
@@ -49,6 +49,19 @@ pub proof fn the_spot_brings_quiet(playback: Playback, tick: Size) {
   require playback.setting == spot and tick > trial.nudge_tick(spot)
 
   claim every sound in sounds_at(playback, tick) { sound == :click and tick < playback.end_tick() }
+}
+
+// A player who's in a hurry is told the same result, and hears the same cricket for as long as they
+// listen. Only the clicks after a win are missing.
+pub proof fn a_quick_trial_is_the_same_trial(cricket: Cricket, setting: Setting, tick: Size) {
+  spec quick = playback.nudged(cricket, setting, length: :quick)
+  spec full = playback.nudged(cricket, setting, length: :full)
+
+  claim quick.stage_at(400) == full.stage_at(800)
+  claim if tick < 400 { quick.stage_at(tick) == full.stage_at(tick) }
+  claim if tick < 400 or setting != cricket.quiet_spot() {
+    identical(sounds_at(quick, tick), sounds_at(full, tick))
+  }
 }
 
 // Each sound comes from its own side of the picture, which makes their order easier to hear.
