@@ -92,6 +92,46 @@ test("the spot brings silence", async () => {
   assertBetween(1280, heard.cricket[2].end - zero, 1800);
 });
 
+test("a quick miss carries on past its verdict without a hiccup", async () => {
+  const heard = await listen("tin", async () => {
+    ear.frameMs = [16, 17, 48, 9, 200];
+    await ear.toggleQuickTrials();
+    await ear.nudge(7, 6);
+    await ear.wait(3300);
+    const verdict = document.querySelector("#verdict").textContent;
+    await ear.wait(5100);
+    return { verdict };
+  });
+  const zero = heard.metronome[0].start;
+  assert.equal(heard.verdict, "13% behind");
+  assertTimes(heard.metronome, zero, beats(0, 10, 800));
+  assertTimes(heard.cricket, zero, [0, 800, 1080, ...beats(2, 10, 800, 104)]);
+});
+
+test("a quick win stops the click after four beats", async () => {
+  const heard = await listen("tin", async () => {
+    await ear.toggleQuickTrials();
+    await ear.nudge(12, 6);
+    await ear.wait(8000);
+  });
+  const zero = heard.metronome[0].start;
+  assertTimes(heard.metronome, zero, beats(0, 3, 800));
+  assertTimes(heard.cricket, zero, [0, 800, 1280]);
+});
+
+test("turning Quick trials on and off leaves the rhythm exact", async () => {
+  const heard = await listen("tin", async () => {
+    await ear.nudge(7, 6);
+    for (let turn = 0; turn < 12; turn++) {
+      await ear.wait(700);
+      await ear.toggleQuickTrials();
+    }
+  });
+  const zero = heard.metronome[0].start;
+  assertTimes(heard.metronome, zero, beats(0, 10, 800));
+  assertTimes(heard.cricket, zero, [0, 800, 1080, ...beats(2, 10, 800, 104)]);
+});
+
 test("Mute drops a beat that was already sent, and the sound comes back in time", async () => {
   const heard = await listen("tin", async () => {
     await ear.nudge(7, 6);

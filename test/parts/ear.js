@@ -148,6 +148,12 @@
       return now;
     },
 
+    async toggleQuickTrials() {
+      while (!document.querySelector("#chart")) await settle();
+      document.querySelector(".quick").click();
+      await settle();
+    },
+
     async nudge(timing, strength) {
       while (!document.querySelector("#chart")) await settle();
       await ear.wait(100);
