@@ -13,11 +13,11 @@ It's written in Stet, whose pages are experimental, and it has been tried only i
 
 ## Open question
 
-**Should a quick trial say so when its cricket hasn't quite settled?** In one miss in five, and never
-for Tin, the last chirp of the four beats isn't yet at the settled shift. It's usually 1 to 3 points
-off, and at worst 16, close to the spot. A square has to have one color, so the verdict is still the
-settled shift, which the chirps that carry on soon reach. The tape shows the chirps as they sounded,
-so its last dot can differ from the square, and nothing on the page explains that.
+**Should a quick trial say so when its cricket hasn't quite settled?** In one miss in five, and
+never for Tin, the last chirp of the four beats isn't yet at the settled shift. It's usually 1 to 3
+points off, and at worst 16, close to the spot. A square has to have one color, so the verdict is
+still the settled shift, which the chirps that carry on soon reach. The tape shows the chirps as
+they sounded, so its last dot can differ from the square, and nothing on the page explains that.
 
 ## Limits
 
@@ -58,7 +58,7 @@ the sliders come after it. So a phone of 390 by 800 shows the cricket, the tape,
 color wheel, the verdict and its button without scrolling, and one of 390 by 664 shows them from one
 scroll position. Wherever the chart and the lantern's button both show, so do the lantern's words.
 
-A cricket's tab holds all of its words, at any width.
+A cricket's tab holds all of its words, on any screen from 320 px wide.
 
 ## Quick trials
 
@@ -67,10 +67,10 @@ same moment. The verdict, the color, the count, the lantern's places and a win a
 square's ring fills and the tape's pen stops. After a miss the cricket and the click carry on, and
 after a win the click stops.
 
-- A square has the same result in either kind of trial. A quick one counts as one nudge, and its hunt
-  can set a best.
-- It's off at first. It's one choice for all six crickets, which the tabs share, and it lasts through
-  reloads and winding up. It's saved apart from the game, so it outlasts a damaged save too.
+- A square has the same result in either kind of trial. A quick one counts as one nudge, and its
+  hunt can set a best.
+- It's off at first. It's one choice for all six crickets, which the tabs share, and it lasts
+  through reloads and winding up. It's saved apart from the game, so it outlasts a damaged save too.
 - A trial takes its length when the nudge is made, even on a square that has been tried, and keeps
   it. Changing the choice never loses a nudge or a best, or upsets the rhythm.
 - Skipping goes straight to the settled rhythm, in either kind of trial.
@@ -109,7 +109,9 @@ when it reaches that tab's chart.
 - Each shift that's given to the chart is the distance from the nearest click to the last of those
   chirps. No two shifts get the same hue.
 - The recording that's played for a square is the one that the chart measures. Its verdict comes
-  when the trial ends, and is that square's outcome.
+  when the trial ends, after eight beats or a quick trial's four, and is that square's outcome.
+- A quick trial has the same verdict as a full one, and the same sounds at every tick, but for the
+  clicks after a win. That a nudge gets the length that was chosen is only tested.
 - The sounds for a tick have a chirp just when the recording does, a click on each beat until the
   cricket is hushed, and a knock at the nudge. A tick is 1% of that breed's own beat.
 - A hunt is won just when a nudge that was tried brought quiet. Until then the chart is given just
@@ -134,22 +136,26 @@ It's also proved that the page sends a sound to the speaker only after looking i
 tabs' mute, and finding none. Saving that mute, and dropping what was already sent, are only tested.
 
 **Where the proofs stop.** The rest are about plain values. None covers the views, or the code in
-game, cues and speaker that names the hunt, saves it, keeps time and makes the sound. They take the
-clockwork's equations as written, so they don't say that a nudge which misses moves the rhythm by
-the right amount. Nor do they say that it has settled by the last beat, which repeats from then on.
+game, pace, cues and speaker that names the hunt, saves it, keeps time and makes the sound. They
+take the clockwork's equations as written, so they don't say that a nudge which misses moves the
+rhythm by the right amount. Nor do they say that it has settled by the eighth beat, which repeats
+from then on.
 
 **Only tested:**
 
-- In all 230,400 trials, the rhythm has settled by the last beat, and each shift is within 3% of a
+- In all 230,400 trials, the rhythm has settled by the eighth beat, and each shift is within 3% of a
   beat of this oscillator's exact solution.
+- Every miss chirps again within a quick trial's four beats. The first chirp after its verdict is
+  within 3 points of the shift that's shown, and from a beat and a half on they match it exactly.
 - The lantern searches by a table, which has the true outcome of all 230,400 trials. Its
   places, explanations and reviews match a plain version that runs each trial, in 48 hunts of up to
   239 misses.
 - The shifts go once round the wheel on a ring two squares out from every spot.
 - The hints for Tin, Copper, Brass, Jade and Garnet are true of every spot.
 - The page paints each square with its shift's color, and all 100 colors stay distinct on a screen.
-- The tape, the dial and the words agree with the chart. So do the times that are sent to the
-  speaker, in one trial of each breed.
+- The dial, the words and a full trial's tape agree with the chart. So do the times that are sent to
+  the speaker, in one trial of each breed. A quick trial's tape and ring end at four beats.
+- Changing Quick trials, in any tab, leaves the saved game, the rhythm and a trial's length alone.
 - The sound itself. test/sound.mjs renders the built page's Web Audio in Chromium, and finds Tin's
   and Garnet's beats in the samples, within 1 ms of their times. It also checks pitch, clipping,
   muting and the final quiet. It steps the clocks itself, with audio buffers of up to 170 ms and
@@ -160,16 +166,17 @@ the right amount. Nor do they say that it has settled by the last beat, which re
   it really took.
 - Which tabs are heard. A plain model checks that for three tabs, through mutes, nudges, reloads,
   damaged saves and full storage. Muting never changes the saved game.
-- No move replaces an unreadable save without the notice. The compiler checks that, Mute apart, all
-  writes to storage go through one function. That it looks first is tested.
+- No move replaces an unreadable save without the notice. The compiler checks that, Mute and Quick
+  trials apart, all writes to storage go through one function. That it looks first is tested.
 - The controls act on the cricket that's out, and each nudge is saved as it's made. A plain model
-  checks that for all six crickets, in two tabs, through reloads, along with what glows and the
-  review.
+  checks that for all six crickets, in two tabs, through reloads, along with what glows, the
+  review and each trial's length.
 - The lantern's words, which square they're about, and what's put in a screen reader's live regions.
   The chart stays put under them, at eight widths from 320 to 1920 px.
 - Spots are hidden at random, and saving works.
 - A phone shows what's listed above at each stage of a trial, for every cricket. At several widths
   up to 860 px, the chart stays put, nothing overlaps, and the page says all that a wide one does.
+- The longest best fits every cricket's tab, in eleven windows from 320 to 1920 px wide.
 
 **Checked as it runs:** a save is refused, and a new game starts, unless it has one hunt for each
 breed, every setting is a whole step on the chart, and no nudge is repeated or follows the win.
@@ -184,7 +191,7 @@ mute.tests, and the script that listens is in test/.
 | The simulation | beat, cricket, movement, trial, outcome, forecast |
 | The game's rules | hunt, shelf, playback, lantern |
 | Color, motion, sound and words, as plain functions | wheel, pose, score, words |
-| State, time and the speaker | game, cues, speaker |
+| State, time and the speaker | game, pace, cues, speaker |
 | Views | app, picker, scene, toy, works, tape, chart, controls, reading, lantern_bar |
 
 The lantern's table is a constant in forecast. A fresh build says that it's slow to work out, and
