@@ -1,0 +1,69 @@
+# Reviews
+
+## 2027-01-09, at 37ea152
+
+Three bugs, each under an unusual condition. Ordinary play showed none.
+
+**Tried,** on the built page in Chromium:
+
+- All 230,400 squares of the 960 won charts, and the lantern's places and closing words in a random
+  hunt on each, against a separate model. All agreed.
+- Quick and full trials in real time, by the times given to Web Audio, with the choice changed in
+  mid-trial. Nudging a square twice, winning, winding up, and a hunt of 240 nudges on a slowed CPU.
+- Every square by finger and by mouse, the keys, and widths from 320 to 1400 px at three text sizes.
+- Two tabs, a frozen one, Back, and storage that's full, blocked, cleared, cut short and put back.
+
+Not tried: a real phone, speaker or screen reader, or any other browser.
+
+### Bugs, worst first
+
+**1. A tab can stop saving, though there's room, and lose a win with no new warning.**
+
+- *Input:* Start with Tin's spot at 60%, strength 6. In tab A, nudge 5%, strength 1. Fill the site's
+  localStorage with other keys, nudge 10%, strength 1, and dismiss "Your changes couldn't be saved
+  on this device." Remove the filler. Open tab B, nudge 15%, strength 1, and close it. In A, nudge
+  the spot, wait ten seconds past the win, and reload.
+- *Right:* The win and its best are kept, or A says that they aren't being saved. README.md says
+  that a square counts even if you reload, and that the tabs share their progress. Without tab B,
+  the same steps do keep the win.
+- *Seen:* A never shows B's nudge. It says "Quiet, at last." and "Best: 3 nudges", with no notice.
+  After the reload Tin is "Chirping", with 2 nudges and no best. It's enough for B just to pick
+  another cricket.
+
+**2. With large text, the verdict is cut off and names spill out of their tabs.**
+
+- *Input:* Set Chromium's font size to "Very large" (24 px), with a window 861 px wide. Nudge Tin,
+  as above, at 35%, strength 6.
+- *Right:* "13% behind" and its sentence can be read, and each name is inside its tab. README.md
+  says that a tab holds all of its words on any screen from 320 px wide.
+- *Seen:* The panel's edge cuts the verdict to "13% behi", and most lines of the sentence too. The
+  verdict is cut up to about 960 px. "Midnight" runs 13 px out of its tab, and "Copper" crosses its
+  own tab's edge. On a phone, "Midnight" spills at 390 px, or at 320 px with "Large" (20 px).
+  Nothing spills at the usual 16 px.
+
+**3. After the site's data is cleared, a hunt with the peek open sets a best.**
+
+- *Input:* On a first visit, nudge once and press "Peek inside". Clear the site's data in the
+  browser, without reloading. Make one miss, and then nudge the spot.
+- *Right:* No best, since README.md says that a hunt with a peek sets none. Or else the new game has
+  new spots, and the cricket is closed up.
+- *Seen:* The count goes to "0 nudges", but the cricket stays open, and all six spots are where they
+  were. The win gives "Best: 2 nudges", which lasts through a reload. A spot that was found with the
+  lantern before the clearing can be used for a best in the same way.
+
+### For the owner to decide
+
+README.md names each of these gaps.
+
+- **Should a quick trial's verdict be able to contradict its tape?** The figures in the open
+  question are right: 46,682 of the 229,440 misses differ, by up to 16 points. In 192 of them, the
+  last chirp is on the other side of the click from the verdict. With Garnet's spot at 95%, strength
+  6, nudge 95%, strength 7. The tape's only chirp after the nudge is 3% ahead, and the page says "9%
+  behind" and "now chirps 56 ms after each click". A player whose sound is off never gets the later
+  chirps that bear that out, except in the toy's motion.
+- **Should a trial wait for a slow speaker?** With the audio held back for 1.2 s, Tin's first quick
+  trial lost its knock and both of its beats in step, so half of its four clicks. With nothing held
+  back, five fresh browsers lost no sound.
+- **Are the false corners fair?** With Midnight's spot at 60%, strength 6, the colors go right round
+  the four squares at 60% and 65%, strengths 7 and 8. None is the spot, though the hint says to
+  "Surround the place where they all meet." It could cost a few nudges of a best.
