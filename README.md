@@ -98,48 +98,49 @@ when it reaches that tab's chart.
 
 ## The rules
 
-**Proved,** for every cricket and every setting:
+**Proved,** for every cricket and every square:
 
-- Exactly one setting silences the cricket, and it's on the chart. After that nudge its sounds have
-  no chirp, however long you listen, and after any other it chirps again.
+- Exactly one square silences the cricket. After that nudge it never chirps, however long you
+  listen, and after any other it chirps again.
 - Every trial is in the same settled rhythm until its nudge. The clockwork keeps that rhythm by
   itself, and chirps on each click.
-- From the nudge on, a trial's recording is its own breed's clockwork, run tick by tick. Its chirps
-  are in order, with one at each pass of the top and no others.
-- Each shift that's given to the chart is the distance from the nearest click to the last of those
-  chirps. No two shifts get the same hue.
-- The recording that's played for a square is the one that the chart measures. Its verdict comes
-  when the trial ends, after eight beats or a quick trial's four, and is that square's outcome.
-- A quick trial has the same verdict as a full one, and the same sounds at every tick, but for the
-  clicks after a win. That a nudge gets the length that was chosen is only tested.
-- The sounds for a tick have a chirp just when the recording does, a click on each beat until the
-  cricket is hushed, and a knock at the nudge. A tick is 1% of that breed's own beat.
-- A hunt is won just when a nudge that was tried brought quiet. Until then the chart is given just
-  the squares that were tried, and afterward all 240. No nudge counts twice, or after the win.
-- Keeping a new nudge back during its trial leaves the hunt looking just as it did before.
-- A breed's best is its shortest win without a peek or the lantern, and never gets worse. Either is
-  free once the winning nudge has been made, and only winding up forgets that the lantern was used.
+- From the nudge on, a trial follows that cricket's own clockwork, in steps of 1% of its beat. It
+  chirps each time that its swing passes the top, and at no other time.
+- A trial's sounds are those chirps, a knock at the nudge, and a click on each beat until the
+  cricket is hushed.
+- A square's shift is the distance from the nearest click to the last chirp of eight beats. That's
+  so in a quick trial too, where that chirp comes after the verdict. No two shifts get the same hue.
+- The trial that's played for a square is the one that the chart measures. Its verdict is that
+  square's result, and comes after eight beats, or a quick trial's four.
+- A quick trial has the same verdict and sounds as a full one, but for the clicks after a win.
+- A hunt is won just when one of its nudges has brought quiet. Until then the chart has only the
+  squares that were tried, and afterward all 240. No square counts twice, or after the win.
+- A new nudge that's kept back until its trial ends leaves no trace in the chart, count or best.
+- A cricket's best is its shortest win without a peek or the lantern, and no move makes it worse.
+  Either is free once the winning nudge has been made. Putting the lantern out doesn't undo its use.
 - Winding up moves the spot and starts a fresh hunt, but never throws away one that's under way.
-- A nudge, a peek, a winding or the lantern reaches the hunt that it names, and leaves the other
-  five alone. Lighting it or putting it out changes no cricket, nudge or best.
-- The real spot is always among the lantern's places, and more misses never bring a place back.
-- The lantern is told only the breed and the misses, and two unwon hunts with the same chart have
-  the same misses.
-- A square is called too near the edge just at strengths 1, 2, 11 and 12. Any other is dark only for
-  a miss on the chart that really rules it out, and the outcome that's given is that trial's own.
-  That every such square is dark, and that the miss is the earliest, are only tested.
-- A review gives the first miss that left the lantern one place, or else the number that it had
-  left.
-- Simulating and measuring a trial never panics.
+- Nudging, peeking, winding up or using the lantern changes only that cricket's hunt. Lighting the
+  lantern or putting it out changes no spot, nudge or best.
+- The real spot always glows, and more misses never bring a place back.
+- The lantern gives away no more than the chart does. For the same cricket, the same misses light
+  the same places, wherever the spot is.
+- The lantern calls a square too near the edge just at strengths 1, 2, 11 and 12. Any other dark
+  square is really ruled out by the miss that's named, and what "would have been" is true. That
+  every square which is ruled out goes dark, and that the miss is the earliest, are only tested.
+- A won hunt says after how many misses the lantern first had one place left, or else how many
+  places it still had.
+- Simulating and measuring a trial never crashes.
+- The page looks for a saved mute before it sends sounds to the speaker, and sends none if it finds
+  one. Saving the mute, and stopping the sounds that were already sent, are only tested.
 
-It's also proved that the page sends a sound to the speaker only after looking in storage for the
-tabs' mute, and finding none. Saving that mute, and dropping what was already sent, are only tested.
+**Where the proofs stop.** Apart from Mute's, they cover the game's rules, and not the page that
+uses them. So these are only tested: what's drawn and said, when a sound is really heard, that each
+click reaches the right rule, that a peek is always noted, and that a trial gets the length that was
+chosen. So is all saving, which means that no proof keeps a nudge or a best through a reload or a
+second tab. REVIEWS.md has a case where a best is lost, and one where a peek earns one.
 
-**Where the proofs stop.** The rest are about plain values. None covers the views, or the code in
-game, pace, cues and speaker that names the hunt, saves it, keeps time and makes the sound. They
-take the clockwork's equations as written, so they don't say that a nudge which misses moves the
-rhythm by the right amount. Nor do they say that it has settled by the eighth beat, which repeats
-from then on.
+The proofs also take the clockwork's equations as written. They don't say that a miss moves the
+rhythm by the right amount, or that it has settled by the eighth beat, which repeats from then on.
 
 **Only tested:**
 
@@ -148,8 +149,8 @@ from then on.
 - Every miss chirps again within a quick trial's four beats. The first chirp after its verdict is
   within 3 points of the shift that's shown, and from a beat and a half on they match it exactly.
 - The lantern searches by a table, which has the true outcome of all 230,400 trials. Its
-  places, explanations and reviews match a plain version that runs each trial, in 48 hunts of up to
-  239 misses.
+  places, its explanations and a won hunt's review of its misses match a plain version that runs
+  each trial, in 48 hunts of up to 239 misses.
 - The shifts go once round the wheel on a ring two squares out from every spot.
 - The hints for Tin, Copper, Brass, Jade and Garnet are true of every spot.
 - The page paints each square with its shift's color, and all 100 colors stay distinct on a screen.
@@ -176,7 +177,8 @@ from then on.
 - Spots are hidden at random, and saving works.
 - A phone shows what's listed above at each stage of a trial, for every cricket. At several widths
   up to 860 px, the chart stays put, nothing overlaps, and the page says all that a wide one does.
-- The longest best fits every cricket's tab, in eleven windows from 320 to 1920 px wide.
+- The longest best fits every cricket's tab, in eleven windows from 320 to 1920 px wide, at the
+  browser's usual text size.
 
 **Checked as it runs:** a save is refused, and a new game starts, unless it has one hunt for each
 breed, every setting is a whole step on the chart, and no nudge is repeated or follows the win.
