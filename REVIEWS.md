@@ -67,3 +67,66 @@ README.md names each of these gaps.
 - **Are the false corners fair?** With Midnight's spot at 60%, strength 6, the colors go right round
   the four squares at 60% and 65%, strengths 7 and 8. None is the spot, though the hint says to
   "Surround the place where they all meet." It could cost a few nudges of a best.
+
+## 2027-01-09, second review, at c21e813
+
+Two more bugs, both in what's shown. Neither loses a nudge or a best. The code hasn't changed since
+the review above, so its three bugs are still open, and the numbers here carry on from them.
+
+**Tried,** on the built page in Chromium, where that review didn't look:
+
+- 4,456 random moves in three windows, with 321 wins, against a separate model of the counts, bests,
+  peeks, lantern and trial lengths. They agreed after every move.
+- All 239 misses of one spot for each cricket, half of them quick, with a stand-in for Web Audio.
+  The settled chirps always had the gap that's stated, and each square matched its dial and verdict.
+- Twenty minutes of sound in real time. Memory stayed flat, and Tin's gap stayed at 104 ms. One beat
+  in 1,512 was uneven while the machine was busy, and none was in four more minutes with it idle.
+- Double clicks and taps, a wide fingertip, dragging, the mouse wheel, the Tab key, contrast themes
+  and the accessibility tree. A hunt from start to winding up, in 88 windows from 320 to 2560 px.
+- Quitting the browser just after a winning nudge, hiding a tab in mid-trial, Back to a page that
+  has to load again, and a browser with no Web Audio.
+
+Not tried: a real phone, speaker or screen reader, or any other browser. The contrast themes were
+Chromium's emulation of them.
+
+### Bugs, worst first
+
+**4. After a scroll, the lantern explains a square that the mouse has left.**
+
+- *Input:* Use a window of 1366 by 657, where the lantern's words are at the bottom edge and the
+  sliders are below it. With Tin's spot at 60%, strength 6, nudge 35%, strength 6, and light the
+  lantern. Rest the mouse on 45%, strength 8, and scroll down 120 px with the wheel. The mouse is
+  now on 45%, strength 3, which is dark.
+- *Right:* "Not here. Timing 35%, strength 6 would have been 33% behind, not 13% behind." README.md
+  says that the lantern explains the square under the mouse, or else the one that's aimed at.
+- *Seen:* "It could be here.", still so ten seconds later. That isn't true of the aim either, and
+  the words name no square, so nothing shows that they're stale. Start on 60%, strength 11, and the
+  mouse ends on the real spot, with "No spot hides this near the edge." Moving the mouse by one
+  pixel puts it right.
+
+**5. In a contrast theme, the chosen cricket's name or the tape's wave can hardly be seen.**
+
+- *Input:* Turn on forced colors, as Windows' contrast themes do. In DevTools, that's Rendering,
+  "Emulate CSS media feature forced-colors". Nudge any square, in the dark scheme and the light.
+- *Right:* The words and the tape can be read, since that's what a player turns the theme on for.
+- *Seen:* In the dark scheme, the chosen cricket's name is black on navy, a contrast of 1.2 to 1.
+  In the light one, the tape's wave and both of the chart's axis titles are near white on white,
+  also 1.2 to 1. The dotted wave of the undisturbed rhythm stays clear, so it looks like the trial's
+  own, and Garnet's hint is to watch that tape. The axes' numbers and the dial's words are 2.2 to 1.
+
+### For the owner to decide
+
+- **Should one damaged hunt cost all six bests?** With a best for each cricket, and one of
+  Midnight's nudges repeated in the save by hand, all six go back to "Chirping". The notice shows,
+  and README.md says that the page can't restore the old save. No play produced such a save.
+- **Should a mute that can't be saved say so?** With storage full, mute, reload and nudge, and the
+  sound is on again. README.md names this gap.
+- **Should a screen reader be told the aim while the lantern is out?** The chart says "The arrow
+  keys aim", but then they change no live region, and nothing about the chart's name. So Enter
+  spends a nudge on a square that wasn't announced. The lantern does announce it, but costs the
+  best. The sliders are a way round.
+- **Should the site work in a folder?** Served at /cricket/, it's a blank page. That's Stet's
+  default (`stet doc PAGES`), but README.md doesn't say that it must be at the top of its site.
+- **May the chart move at a peek or a win?** A peek pushes it down 53 px on a phone 320 px wide, and
+  26 px at 340. A win lifts it 20 px in windows of 1080 by 1080 and 1130 by 768. It never moved for
+  a miss or for the lantern.
