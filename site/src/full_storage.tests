@@ -1,0 +1,63 @@
+// What becomes of a move when the browser's storage is full, and once there's room again.
+import test_tabs { BrowserTab, open_tab, wait }
+import ./player { Earplugs, choose, open_game, start_nudge, text_of, tile, try_nudge }
+import ./speaker { Speaker }
+
+with test_tabs, Speaker = Earplugs {}
+
+fn is_warned(tab: BrowserTab) -> Bool {
+  tab.screen().contains("Your changes couldn't be saved on this device.")
+}
+
+// Tin has one nudge that was saved and one that wasn't, and there's room again.
+fn open_after_failed_save() -> BrowserTab {
+  tab = open_game()
+  tab.set_frame_rate(4)
+  try_nudge(tab, 1, 1)
+  tab.set_storage_full(true)
+  try_nudge(tab, 2, 1)
+  expect is_warned(tab)
+  tab.click("Dismiss")
+  tab.set_storage_full(false)
+  tab
+}
+
+test "a win is saved after a failed save, along with another tab's nudge" {
+  tab = open_after_failed_save()
+  other = open_tab("/")
+  try_nudge(other, 3, 1)
+  other.close()
+  start_nudge(tab, 12, 6)
+  wait(7s)
+  for _ in 0..2 {
+    expect text_of(tab, "[aria-selected=true]") == "Tin Best: 4 nudges" and not is_warned(tab)
+    expect tab.attribute(tile(3, 1), "class") == "tile tried"
+    tab.reload()
+  }
+}
+
+test "a win is saved after another tab's pick, and the next failure is announced" {
+  tab = open_after_failed_save()
+  other = open_tab("/")
+  choose(other, "Copper")
+  other.close()
+  choose(tab, "Tin")
+  try_nudge(tab, 12, 6)
+  expect not is_warned(tab)
+  tab.set_storage_full(true)
+  choose(tab, "Copper")
+  try_nudge(tab, 1, 1)
+  expect is_warned(tab)
+  tab.reload()
+  expect text_of(tab, "[aria-selected=true]") == "Tin Best: 3 nudges"
+}
+
+test "a tab whose choice of Quick trials wasn't saved still follows another tab's" {
+  tab = open_game()
+  tab.set_storage_full(true)
+  tab.click("Quick trials")
+  tab.set_storage_full(false)
+  other = open_tab("/")
+  for _ in 0..2 { other.click("Quick trials") }
+  expect not tab.is_checked("Quick trials")
+}
