@@ -1,13 +1,9 @@
 // What becomes of a move when the browser's storage is full, and once there's room again.
 import test_tabs { BrowserTab, open_tab, wait }
-import ./player { Earplugs, choose, open_game, start_nudge, text_of, tile, try_nudge }
+import ./player { Earplugs, choose, is_warned, open_game, start_nudge, text_of, tile, try_nudge }
 import ./speaker { Speaker }
 
 with test_tabs, Speaker = Earplugs {}
-
-fn is_warned(tab: BrowserTab) -> Bool {
-  tab.screen().contains("Your changes couldn't be saved on this device.")
-}
 
 // Tin has one nudge that was saved and one that wasn't, and there's room again.
 fn open_after_failed_save() -> BrowserTab {

@@ -68,6 +68,10 @@ pub fn saved_spot(tab: BrowserTab, breed: Breed) -> Setting {
   saved_shelf(tab).hunt_for(breed).cricket.quiet_spot()
 }
 
+pub fn is_warned(tab: BrowserTab) -> Bool {
+  tab.screen().contains("Your changes couldn't be saved on this device.")
+}
+
 pub fn choose(tab: BrowserTab, breed: Str) { tab.click(css("[role=tab]", showing: breed)) }
 
 pub fn aim(tab: BrowserTab, timing: Int, strength: Int) {
