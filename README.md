@@ -27,6 +27,11 @@ they sounded, so its last dot can differ from the square, and nothing on the pag
   the sound comes after the picture.
 - **The chart is 20 by 12, false corners and all.** The colors of Jade, Garnet and Midnight curl so
   tightly that four squares can seem to wheel round a corner that's a square away from the spot.
+- **A move that couldn't be saved may be dropped.** A reload drops them all. Another tab's save
+  drops a pick, a winding up and the hunt that followed it, and whether the lantern is lit. It drops
+  nudges too if it has won that hunt, or has other spots.
+- **A browser has no lock on its storage.** If two tabs save within a few milliseconds, one of the
+  two moves can be lost.
 
 ## How to play
 
@@ -47,6 +52,10 @@ they sounded, so its last dot can differ from the square, and nothing on the pag
 A square counts once, however often you try it. It counts from the moment that you pick it, even if
 you cut its trial short or reload. Progress is saved in the browser, and its tabs share it, so
 another tab shows a result without waiting for the trial. A hidden tab pauses.
+
+If a move can't be saved, a notice says so, and the game goes on in that tab. Once there's room, its
+next move saves the earlier ones too, after whatever other tabs have saved. A dismissed notice comes
+again if any tab saves the game and then this one fails to.
 
 If the save can't be read, a new game begins, and a notice says so until it's dismissed or the page
 is reloaded. A tab that's already open shows the same notice, but begins the new save from the hunts

@@ -1,6 +1,10 @@
 // What becomes of a move when the browser's storage is full, and once there's room again.
+import json
 import test_tabs { BrowserTab, open_tab, wait }
-import ./player { Earplugs, choose, is_warned, open_game, start_nudge, text_of, tile, try_nudge }
+import ./beat { Setting }
+import ./player {
+  Earplugs, choose, is_warned, open_game, saved_shelf, start_nudge, text_of, tile, try_nudge,
+}
 import ./speaker { Speaker }
 
 with test_tabs, Speaker = Earplugs {}
@@ -56,4 +60,42 @@ test "a tab whose choice of Quick trials wasn't saved still follows another tab'
   other = open_tab("/")
   for _ in 0..2 { other.click("Quick trials") }
   expect not tab.is_checked("Quick trials")
+}
+
+test "a peek or the lantern that wasn't saved still costs the best, after another tab's save" {
+  tab = open_game()
+  tab.set_storage_full(true)
+  tab.click(each("Peek inside", "Light the lantern"))
+  tab.set_storage_full(false)
+  try_nudge(open_tab("/"), 3, 1)
+  try_nudge(tab, 12, 6)
+  tab.reload()
+  expect text_of(tab, "[aria-selected=true]") == "Tin Hushed"
+}
+
+test "a winning trial that wasn't saved still wins, though another tab saves before it ends" {
+  tab = open_after_failed_save()
+  tab.set_storage_full(true)
+  start_nudge(tab, 12, 6)
+  tab.set_storage_full(false)
+  try_nudge(open_tab("/"), 3, 1)
+  expect text_of(tab, "[aria-selected=true]") == "Tin Chirping"
+  tab.click("Skip to the result")
+  expect text_of(tab, "#verdict, [aria-selected=true]") == "Tin Best: 4 nudges | Quiet, at last."
+}
+
+test "a dismissed notice stays away while the storage stays full" {
+  tab = open_after_failed_save()
+  tab.set_storage_full(true)
+  try_nudge(tab, 3, 1)
+  expect text_of(tab, "#count") == "3 nudges" and not is_warned(tab)
+}
+
+test "a tab that missed another's save adds to it, after a failed save of its own" {
+  tab = open_after_failed_save()
+  var shelf = saved_shelf(tab)
+  shelf.note(shelf.current().cricket, Setting { timing: 3, strength: 1 })
+  tab.store(:local, "shelf", json.encode(shelf), is_heard: false)
+  try_nudge(tab, 4, 1)
+  expect saved_shelf(tab).current().tried.map(it => it.timing) == [1, 3, 2, 4]
 }

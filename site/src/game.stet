@@ -1,4 +1,5 @@
 // The state of the game, and what the player can do to it.
+import json
 import storage
 import ./beat { Setting }
 import ./cricket { Breed, hiding_places }
@@ -10,20 +11,26 @@ import ./shelf { Shelf }
 import ./trial { trial_ticks }
 
 var first_shelf = Shelf(Random.below(1_000_000_000))
-live saved = storage.slot("shelf", @first_shelf)
+
+// Once a save has failed, a slot ignores the other tabs, and if one of them saves, its `change`
+// does nothing more. So this one is read only as the page opens, and `check_save` follows the tabs.
+live slot = storage.slot("shelf", @first_shelf)
 live other_tabs = storage.watch("shelf", on.outside_change: check_save())
 
-// The saved text, while it can't be read. It's announced once, and again only if it changes.
-var unreadable_text: Text? = none
+// The newest save that this tab has read, with any moves that it couldn't save.
+var shelf = @slot.value
+
+// The saved text that this tab has dealt with. So one that can't be read is announced just once.
+var known_text = if @slot.is_unreadable { none } else { Storage.get(:local, "shelf") }
 pub var is_loss_shown = false
 
 // A nudge is saved as it's made, but a new one goes on this tab's chart only when its trial ends.
 pub live progress = if @is_new_nudge
     and @stage.is_under_way()
     and @playing.setting is some(setting) {
-  @saved.value.without(@playing.cricket, setting)
+  @shelf.without(@playing.cricket, setting)
 } else {
-  @saved.value
+  @shelf
 }
 
 pub live current = @progress.current()
@@ -39,7 +46,7 @@ pub var aim = Setting { timing: 5, strength: 9 }
 // The square under the mouse, unless the aim has moved since the mouse did.
 pub var hovered: Setting? = none
 
-pub var playing = playback.left_alone(@saved.value.current().cricket)
+pub var playing = playback.left_alone(@shelf.current().cricket)
 pub var is_peeking = false
 var is_new_nudge = false
 var ticks_played = 0.0
@@ -86,17 +93,33 @@ task check_first_save {
 }
 
 fn check_save() {
-  @saved.read_again()
-  text = if @saved.is_unreadable { Storage.get(:local, "shelf") } else { none }
-  if text is not none and text != @unreadable_text { @is_loss_shown = true }
-  @unreadable_text = text
+  stored = Storage.get(:local, "shelf")
+  if stored == @known_text { return }
+  @known_text = stored
+  text = stored else {
+    @shelf = @first_shelf
+    return
+  }
+
+  var newest = json.try_decode<Shelf>(text) else {
+    @is_loss_shown = true
+    return
+  }
+
+  if @slot.has_failed {
+    for unsaved in @shelf.hunts { newest.catch_up_with(unsaved) }
+  }
+
+  @shelf = newest
 }
 
-// This tab may not have been told of damage, which the change would replace without a word.
+// This tab may not have been told of another's save, or of damage, and would replace either without
+// a word.
 fn save(make_change: pure fn(edit Shelf)) {
   check_save()
-  @saved.change(make_change)
-  if not @saved.is_unreadable { @unreadable_text = none }
+  make_change(edit @shelf)
+  @slot.set(@shelf)
+  @known_text = Storage.get(:local, "shelf")
 }
 
 pub fn dismiss_loss() { @is_loss_shown = false }

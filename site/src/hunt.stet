@@ -98,6 +98,27 @@ pub fn Hunt.set_lantern(edit self, is_lit: Bool) {
   if is_lit and not @is_won() { @has_used_lantern = true }
 }
 
+// Takes in what a tab did in this hunt while it couldn't save. That comes after what was saved, so
+// none of it counts if the saved hunt is won.
+pub fn Hunt.catch_up_with(edit self, unsaved: Hunt) {
+  spec counts = unsaved.cricket == old @cricket and not (old self).is_won()
+  claim if not counts { identical(self, old self) }
+  claim @cricket == old @cricket
+  claim every setting: Setting {
+    @tried.has(setting) == (old @tried.has(setting) or (counts and unsaved.tried.has(setting)))
+  }
+
+  // A peek or the lantern costs the best, even if it wasn't saved.
+  claim @has_peeked == (old @has_peeked or (counts and unsaved.has_peeked))
+  claim @has_used_lantern == (old @has_used_lantern or (counts and unsaved.has_used_lantern))
+  claim if unsaved.has_peeked or unsaved.has_used_lantern { @best() == (old self).best() }
+
+  if unsaved.cricket != @cricket or @is_won() { return }
+  if unsaved.has_peeked { @has_peeked = true }
+  if unsaved.has_used_lantern { @has_used_lantern = true }
+  @tried += unsaved.tried.filter(setting => not @tried.has(setting))
+}
+
 // The fewest nudges that this breed has been hushed in, without a peek or the lantern.
 pub fn Hunt.best(self) -> Size? {
   spec is_unaided = not @has_peeked and not @has_used_lantern

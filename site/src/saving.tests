@@ -48,7 +48,10 @@ fn shows_the_save(tab: BrowserTab) -> Bool {
   tab.texts(css("[role=tab] small")) == shelf.hunts.map(words.of_hunt)
     and chosen(tab) == hunt.cricket.breed
     and text_of(tab, "#count") == words.tally(hunt)
-    and hunt.tried.all(it => tab.attribute(tile(it.timing, it.strength), "class") == "tile tried")
+    and hunt.tried.all(it => {
+      square = tile(it.timing, it.strength)
+      tab.count(square) == 1 and tab.attribute(square, "class") == "tile tried"
+    })
 }
 
 fn expect_nothing_lost(before: Shelf, after: Shelf) {

@@ -106,6 +106,14 @@ pub fn Shelf.set_lantern(edit self, breed: Breed, is_lit: Bool) {
   @hunts[Int(breed)].set_lantern(is_lit)
 }
 
+pub fn Shelf.catch_up_with(edit self, unsaved: Hunt) {
+  spec breed = unsaved.cricket.breed
+  claim @hunt_for(breed) == caught_up((old self).hunt_for(breed), unsaved)
+  claim changes_only(breed, old self, self)
+
+  @hunts[Int(unsaved.cricket.breed)].catch_up_with(unsaved)
+}
+
 // Saving a nudge as it's made gives away nothing: not its color, a win or a best.
 pub proof fn a_new_nudge_is_kept_back(search: Hunt, setting: Setting) {
   require not search.tried.has(setting)
@@ -131,5 +139,10 @@ fn peeked(take search: Hunt) -> Hunt {
 
 fn with_lantern(take search: Hunt, is_lit: Bool) -> Hunt {
   search.set_lantern(is_lit)
+  search
+}
+
+fn caught_up(take search: Hunt, unsaved: Hunt) -> Hunt {
+  search.catch_up_with(unsaved)
   search
 }
