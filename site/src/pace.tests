@@ -199,3 +199,67 @@ test "a choice that can't be read is off, and costs no game" {
   tab.reload()
   expect tab.is_checked("Quick trials")
 }
+
+// Puts a cricket's spot somewhere else, and brings that cricket out.
+fn move_spot(tab: BrowserTab, breed: Str, from: Str, to: Str) {
+  tab.store(:local, "shelf", (tab.stored(:local, "shelf") else "").replace(from, to))
+  choose(tab, breed)
+}
+
+// The tick of each chirp on the tape.
+fn taped_chirps(tab: BrowserTab) -> List<Int> {
+  List.filled_by(tab.count(css(".chirp")), i => {
+    x = tab.attribute(css(".chirp:nth-of-type({i + 1})"), "cx")?.to_float() else 0.0
+    ((x - 56.0) / 0.55).round().to_int_clamped()
+  })
+}
+
+fn expect_last_chirp_like(tab: BrowserTab, timing: Int, strength: Int) {
+  color = tab.attribute(tile(timing, strength, part: "rect"), "fill")
+  expect tab.attribute(css(".chirp:last-of-type"), "fill") == color
+}
+
+test "a quick miss of Garnet's goes on until its last chirp has its square's color" {
+  tab = open_quick_game()
+  move_spot(tab, "Garnet", from: `"swing":4,"lever":15`, to: `"swing":6,"lever":9`)
+  start_nudge(tab, 19, 7)
+  wait(3600ms)
+  expect text_of(tab, "#verdict") == "Listen…" and tab.count(css(".tile")) == 0
+  expect text_of(tab, "#count") == "0 nudges"
+  (filled, whole) = (tab.attribute(css(".countdown"), "stroke-dasharray") else "").cut(' ')
+  expect filled.to_int() is some(575..=580) and whole == "600"
+  expect tab.attribute(css(".countdown"), "pathLength") == "600"
+  wait(200ms)
+  expect text_of(tab, "#verdict") == "9% behind" and text_of(tab, "#count") == "1 nudge"
+  expect taped_chirps(tab) == [0, 100, 297, 408, 509] and pen(tab) == "386"
+  expect_last_chirp_like(tab, 19, 7)
+}
+
+test "a quick miss of Midnight's can take seven beats" {
+  tab = open_quick_game()
+  move_spot(tab, "Midnight", from: `"swing":7,"lever":18`, to: `"swing":10,"lever":9`)
+  start_nudge(tab, 19, 9)
+  wait(4800ms)
+  expect text_of(tab, "#verdict") == "Listen…"
+  wait(200ms)
+  expect text_of(tab, "#verdict") == "7% behind" and pen(tab) == "441"
+  expect taped_chirps(tab).size == 8 and taped_chirps(tab).last() == 607
+  expect_last_chirp_like(tab, 19, 9)
+}
+
+test "a quick miss that's skipped has the same tape, and goes straight to the settled rhythm" {
+  tab = open_quick_game()
+  choose(tab, "Midnight")
+  start_nudge(tab, 8, 6)
+  wait(3400ms)
+  expect text_of(tab, "#verdict") == "Listen…"
+  wait(200ms)
+  expect text_of(tab, "#verdict") == "22% behind"
+  expect taped_chirps(tab) == [0, 100, 175, 240, 325, 422] and pen(tab) == "331"
+  try_nudge(tab, 8, 6)
+  expect taped_chirps(tab) == [0, 100, 175, 240, 325, 422] and pen(tab) == "331"
+  wait(3s)
+  clicks = times_of(sound => sound is :click).reversed()
+  chirps = times_of(sound => sound is :chirp(_, _)).reversed()
+  for i in 0..5 { expect (chirps[i] - clicks[i]).is_near(154.0, 0.01) }
+}
