@@ -1,7 +1,7 @@
 // What's being played: a trial, or a cricket that has been left alone.
 import ./beat { Setting, ticks_per_beat }
 import ./cricket { Cricket }
-import ./outcome { Outcome, measure }
+import ./outcome { Outcome, measure, shift_of }
 import ./trial { Recording, outcome_of, trial_beats }
 
 // How long the player waits for the verdict. A twisted cricket may not have settled in four beats,
@@ -68,6 +68,16 @@ pub fn Playback.stage_at(self, tick: Size) -> Stage {
   nudged_at = @nudge_tick() else return :idle
   if tick < nudged_at { return :waiting }
   if tick < @end_tick() { :recovering } else { :over(measure(@recording.chirps, nudged_at)) }
+}
+
+// The chirps that the tape has by this tick. Its pen stops when the trial ends.
+pub fn Playback.taped_chirps(self, tick: Size) -> List<Int> {
+  // Whenever a miss's verdict shows, the last of them has that very shift.
+  claim if @stage_at(tick) is :over(:shifted(shift)) {
+    result.last() is some(last) and shift_of(last) == shift
+  }
+
+  @recording.chirps.filter(chirp => chirp <= tick and chirp < @end_tick())
 }
 
 // The metronome runs to the end of the trial, in case the cricket recovers, and then stops too.

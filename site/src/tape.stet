@@ -28,7 +28,7 @@ pub view Tape() {
   live nudge_tick = game.playing.nudge_tick() else trial.nudge_tick(game.aim)
   live ghost = wave(trial.undisturbed())
   live trace = wave(game.playing.recording)
-  live chirps = game.playing.recording.chirps.filter(chirp => chirp <= @pen and chirp < @end)
+  live chirps = game.playing.taped_chirps(@pen)
 
   <svg
     id="tape"
