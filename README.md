@@ -11,14 +11,6 @@ It's written in Stet, whose pages are experimental, and it has been tried only i
     stet prove
     stet release        # writes the site to site/dist
 
-## Open question
-
-**Should a quick trial say so when its cricket hasn't quite settled?** In one miss in five, and
-never for Tin, the last chirp of the four beats isn't yet at the settled shift. It's usually 1 to 3
-points off, and at worst 16, close to the spot. A square has to have one color, so the verdict is
-still the settled shift, which the chirps that carry on soon reach. The tape shows the chirps as
-they sounded, so its last dot can differ from the square, and nothing on the page explains that.
-
 ## Limits
 
 - **A trial doesn't wait for a slow speaker.** If the audio isn't running by the first frame, the
@@ -37,8 +29,8 @@ they sounded, so its last dot can differ from the square, and nothing on the pag
 
 - Click a square to nudge the cricket. A finger aims with one tap and nudges with a second. The
   sliders work too, and so do the arrow keys and Enter on the chart.
-- Listen for eight beats, or four with **Quick trials**, or skip to the result. The square's color
-  and its arrow both give the shift.
+- Listen for eight beats, or as few as four with **Quick trials**, or skip to the result. The
+  square's color and its arrow both give the shift.
 - The page opens silent. The sound starts with your first nudge, or with **Turn sound on**.
 - **Mute** silences every tab, and lasts through reloads until you turn the sound on. That starts
   the sound in just that tab, and the others start at their next nudge. If the browser can't save
@@ -71,8 +63,10 @@ A cricket's tab holds all of its words, on any screen from 320 px wide.
 
 ## Quick trials
 
-With **Quick trials** on, a trial ends after four beats, at the same tempo and with the nudge at the
-same moment. The verdict, the color, the count, the lantern's places and a win all come then, as the
+With **Quick trials** on, a win ends after four beats. A miss ends after the fewest whole beats, four
+at least, whose last chirp has its square's shift. That's four for every miss of Tin's and four
+misses in five overall, and it's never more than seven. The tempo and the moment of the nudge are the
+same. The verdict, the color, the count, the lantern's places and a win all come at the end, as the
 square's ring fills and the tape's pen stops. After a miss the cricket and the click carry on, and
 after a win the click stops.
 
@@ -117,10 +111,13 @@ when it reaches that tab's chart.
   chirps each time that its swing passes the top, and at no other time.
 - A trial's sounds are those chirps, a knock at the nudge, and a click on each beat until the
   cricket is hushed.
-- A square's shift is the distance from the nearest click to the last chirp of eight beats. That's
-  so in a quick trial too, where that chirp comes after the verdict. No two shifts get the same hue.
+- A square's shift is the distance from the nearest click to the last chirp of eight beats, in
+  either kind of trial. No two shifts get the same hue.
 - The trial that's played for a square is the one that the chart measures. Its verdict is that
-  square's result, and comes after eight beats, or a quick trial's four.
+  square's result, and comes after eight beats. In a quick trial it comes after the fewest whole
+  beats, four at least, whose chirps give that result, and a quick win takes just four.
+- Whenever a miss's verdict shows, the last chirp that the tape is given has its square's shift.
+  Drawing that chirp in the square's color is only tested.
 - A quick trial has the same verdict and sounds as a full one, but for the clicks after a win.
 - A hunt is won just when one of its nudges has brought quiet. Until then the chart has only the
   squares that were tried, and afterward all 240. No square counts twice, or after the win.
@@ -155,16 +152,16 @@ rhythm by the right amount, or that it has settled by the eighth beat, which rep
 
 - In all 230,400 trials, the rhythm has settled by the eighth beat, and each shift is within 3% of a
   beat of this oscillator's exact solution.
-- Every miss chirps again within a quick trial's four beats. The first chirp after its verdict is
-  within 3 points of the shift that's shown, and from a beat and a half on they match it exactly.
+- Every miss chirps again within four beats, and a quick one ends within seven. The next chirp after
+  the four is within 3 points of its shift, and from a beat and a half on they match it exactly.
 - The lantern searches by a table, which has the true outcome of all 230,400 trials. Its
   places, its explanations and a won hunt's review of its misses match a plain version that runs
   each trial, in 48 hunts of up to 239 misses.
 - The shifts go once round the wheel on a ring two squares out from every spot.
 - The hints for Tin, Copper, Brass, Jade and Garnet are true of every spot.
 - The page paints each square with its shift's color, and all 100 colors stay distinct on a screen.
-- The dial, the words and a full trial's tape agree with the chart. So do the times that are sent to
-  the speaker, in one trial of each breed. A quick trial's tape and ring end at four beats.
+- The dial, the words and the tape agree with the chart. So do the times that are sent to the
+  speaker, in one trial of each breed. A quick trial's tape and ring end with its verdict.
 - Changing Quick trials, in any tab, leaves the saved game, the rhythm and a trial's length alone.
 - The sound itself. test/sound.mjs renders the built page's Web Audio in Chromium, and finds Tin's
   and Garnet's beats in the samples, within 1 ms of their times. It also checks pitch, clipping,

@@ -7,7 +7,7 @@ import ./player {
   Earplugs, choose, glow, open_game, saved_shelf, saved_spot, start_nudge, text_of, tile,
 }
 import ./speaker { Speaker }
-import ./trial { outcome_of }
+import ./trial { outcome_of, record }
 
 with test_tabs, Speaker = Earplugs {}
 
@@ -51,6 +51,18 @@ fn Search.places_after(self, breed: Breed, misses: [Setting]) -> List<Setting> {
   )
 }
 
+// A miss takes the fewest whole beats, four at least, whose last chirp has its square's shift.
+fn quick_beats(cricket: Cricket, setting: Setting) -> Int {
+  :shifted(shift) = outcome_of(cricket, setting) else return 4
+  chirps = record(cricket, setting).chirps
+  for beats in 4..8 {
+    last = chirps.last_where(chirp => chirp < 100 * beats) else panic("a trial opens with a chirp")
+    if (last - shift) % 100 == 0 { return beats }
+  }
+
+  8
+}
+
 // A trial of a new square has counted already, but its own tab doesn't show that until it ends.
 data Trial { setting: Setting, is_new: Bool, earlier_best: Int?, beats: Int }
 
@@ -74,7 +86,8 @@ fn Model.shown(self, side: Side, breed: Breed) -> Search {
 fn Model.start_trial(edit self, side: Side, setting: Setting) {
   edit search = @searches[Int(@chosen)]
   is_new = not search.is_won and not search.tried.has(setting)
-  trial = Trial { setting, is_new, earlier_best: search.best, beats: if @is_quick { 4 } else { 8 } }
+  beats = if @is_quick { quick_beats(toy(@chosen, search.spot), setting) } else { 8 }
+  trial = Trial { setting, is_new, earlier_best: search.best, beats }
   if is_new { search.tried.push(setting) }
   if is_new and setting == search.spot {
     search.is_won = true

@@ -121,12 +121,12 @@ test "a cricket that hasn't settled in four beats gets its usual color, and goes
   tab = open_quick_game()
   choose(tab, "Midnight")
   start_nudge(tab, 8, 6)
-  wait(2900ms)
+  wait(3600ms)
   expect text_of(tab, "#verdict") == "22% behind"
   expect tab.name_of(tile(8, 6)) == "Timing 40%, strength 6: 22% behind"
-  wait(1600ms)
+  wait(900ms)
   expect rhythm().0 == [0, 700, 1225, 1680, 2275, 2954, 3654, 4354]
-  expect tab.count(css(".chirp")) == 5
+  expect tab.count(css(".chirp")) == 6
 }
 
 test "a chirp on the fifth click is past the end of a quick trial's tape" {

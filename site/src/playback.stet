@@ -4,9 +4,9 @@ import ./cricket { Cricket }
 import ./outcome { Outcome, measure, shift_of }
 import ./trial { Recording, outcome_of, trial_beats }
 
-// How long the player waits for the verdict. A twisted cricket may not have settled in four beats,
-// so a quick trial is still recorded and measured in full, and plays on after its verdict.
-pub table Length | beats: Size {
+// How soon the verdict may come. A twisted cricket may not have settled in four beats, so a quick
+// trial is still recorded and measured in full, and waits for a chirp that bears the verdict out.
+pub table Length | least_beats: Size {
   full           | trial_beats
   quick          | 4
 }
@@ -16,12 +16,20 @@ pub type Playback {
   pub readonly setting: Setting?,
   pub readonly recording: Recording,
   pub readonly length: Length,
+  beats: Size,
 }
   // What's drawn and heard is the very trial that the chart measures for this square.
   claim if @setting is some(setting) {
     @recording == trial.record(@cricket, setting)
   } else {
     @recording == trial.undisturbed()
+  }
+  // A trial lasts for the fewest whole beats that show its outcome, and that its length allows.
+  claim (if @length == :quick { 4 } else { 8 }) <= @beats <= 8
+  claim if @setting is some(setting) {
+    shows_outcome(@recording, setting, @beats) and every fewer in @length.least_beats..@beats {
+      not shows_outcome(@recording, setting, fewer)
+    }
   }
 
 pub type Stage = idle | waiting | recovering | over(Outcome)
@@ -31,13 +39,29 @@ pub fn Stage.is_under_way(self) -> Bool { self is :waiting | :recovering }
 pub fn left_alone(cricket: Cricket) -> Playback {
   claim result.cricket == cricket and result.setting is none
 
-  Playback { cricket, setting: none, recording: trial.undisturbed(), length: :full }
+  Playback {
+    cricket,
+    setting: none,
+    recording: trial.undisturbed(),
+    length: :full,
+    beats: trial_beats,
+  }
 }
 
 pub fn nudged(cricket: Cricket, setting: Setting, length: Length = :full) -> Playback {
   claim result.cricket == cricket and result.setting == setting and result.length == length
 
-  Playback { cricket, setting, recording: trial.record(cricket, setting), length }
+  recording = trial.record(cricket, setting)
+  var beats = length.least_beats
+  while not shows_outcome(recording, setting, beats) { beats += 1 }
+  Playback { cricket, setting, recording, length, beats }
+}
+
+// Whether the chirps of the first few beats measure the same as those of the whole recording.
+fn shows_outcome(recording: Recording, setting: Setting, beats: Size) -> Bool {
+  nudged_at = trial.nudge_tick(setting)
+  heard = recording.chirps.filter(chirp => chirp < beats * ticks_per_beat)
+  measure(heard, nudged_at) == measure(recording.chirps, nudged_at)
 }
 
 pub fn Playback.tick_ms(self) -> F64 {
@@ -50,9 +74,12 @@ pub fn Playback.tick_ms(self) -> F64 {
 pub fn Playback.nudge_tick(self) -> Size? { trial.nudge_tick(try @setting) }
 
 pub fn Playback.end_tick(self) -> Size {
-  claim result == if @length == :quick { 400 } else { 800 }
+  // Only a quick miss can vary.
+  claim result is 400 | 500 | 600 | 700 | 800
+  claim if @length == :full { result == 800 }
+  claim if @length == :quick and @setting == @cricket.quiet_spot() { result == 400 }
 
-  @length.beats * ticks_per_beat
+  @beats * ticks_per_beat
 }
 
 pub fn Playback.stage_at(self, tick: Size) -> Stage {

@@ -57,8 +57,8 @@ pub proof fn a_quick_trial_is_the_same_trial(cricket: Cricket, setting: Setting,
   spec quick = playback.nudged(cricket, setting, length: :quick)
   spec full = playback.nudged(cricket, setting, length: :full)
 
-  claim quick.stage_at(400) == full.stage_at(800)
-  claim if tick < 400 { quick.stage_at(tick) == full.stage_at(tick) }
+  claim quick.stage_at(quick.end_tick()) == full.stage_at(800)
+  claim if tick < quick.end_tick() { quick.stage_at(tick) == full.stage_at(tick) }
   claim if tick < 400 or setting != cricket.quiet_spot() {
     identical(sounds_at(quick, tick), sounds_at(full, tick))
   }
