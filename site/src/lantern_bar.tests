@@ -246,3 +246,38 @@ test "two hunts that show the same results glow and explain alike, though one is
   expect text_of(first, "#verdict") == "Quiet, at last."
     and text_of(second, "#verdict") == "In step"
 }
+
+// The chart runs nearly to the foot of this window, and the page can scroll.
+fn open_on_laptop() -> BrowserTab {
+  tab = open_game()
+  tab.set_frame_rate(10)
+  tab.resize(1366, 657)
+  try_nudge(tab, 7, 6)
+  tab.click("Light the lantern")
+  scroll(tab, -1000.0)
+  tab
+}
+
+// Turns the wheel, and leaves the mouse where it is.
+fn scroll(tab: BrowserTab, distance: F64) {
+  tab.scroll_by(css("#chart"), 0.0, distance)
+  wait(1s)
+}
+
+test "after a scroll, the square that's now under the mouse is explained" {
+  (timing, strength, before, after) = each(
+    (
+      9,
+      8,
+      could_be,
+      "Not here. Timing 35%, strength 6 would have been 33% behind, not 13% behind.",
+    ),
+    (12, 11, near_edge, could_be),
+  )
+
+  tab = open_on_laptop()
+  point_at_square(tab, timing, strength)
+  expect text_of(tab, "#finding") == before
+  scroll(tab, 120.0)
+  expect text_of(tab, "#finding") == after
+}
