@@ -89,6 +89,7 @@ when it reaches that tab's chart.
 
 - While it's lit, the page counts the places left. It explains the square under the mouse or the one
   that's aimed at, whichever moved last, and goes back to the aim when the mouse leaves the squares.
+  A scroll doesn't count as a move, but the square under the mouse is the one that's there now.
   For a dark place it names the earliest miss that rules it out, in the order that they were picked.
 - A screen reader is told the places left when they change. As the aim moves, it's told the square
   and its explanation. The mouse doesn't interrupt it.

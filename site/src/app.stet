@@ -24,7 +24,7 @@ claim never uses Speaker.play except [cues.send]
 claim never uses Storage.set except [game.save, cues.mute, cues.turn_on, pace.set_quick]
 
 view Page() {
-  <main class="dark" tabindex="-1">
+  <main class="dark" tabindex="-1" on.pointermove={if not event.touch { game.note_mouse_move() }}>
     <header>
       <hgroup>
         <h1>"Hush the Clockwork Cricket"</h1>

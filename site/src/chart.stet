@@ -1,4 +1,5 @@
 // The chart of timing against strength, which is also where the player aims.
+import page { Rect }
 import ./beat { Setting, Strength, Timing, all_settings, strengths, ticks_per_timing, timings }
 import ./game
 import ./hunt { Mark }
@@ -21,11 +22,33 @@ fn placement(setting: Setting) -> Text {
   "translate({column_x(setting.timing)} {row_y(setting.strength)})"
 }
 
-fn square_under(event: PointerEvent) -> Setting? {
-  scale = F64(width) / event.width
-  column = try ((event.x * scale - F64(left)) / F64(square)).floor().to_int()
-  row = try ((F64(bottom) - event.y * scale) / F64(square)).ceil().to_int()
+// The point is in pixels from the chart's top left corner.
+fn square_at(x: F64, y: F64, drawn_width: F64) -> Setting? {
+  scale = F64(width) / drawn_width
+  column = try ((x * scale - F64(left)) / F64(square)).floor().to_int()
+  row = try ((F64(bottom) - y * scale) / F64(square)).ceil().to_int()
   Setting { timing: try Timing.of(column), strength: try Strength.of(row) }
+}
+
+// A scroll or a change of layout can move the chart under a resting mouse. So these are kept apart,
+// each as a place in the window, and the square is worked out from both.
+var mouse: (F64, F64)? = none
+var box: Rect? = none
+
+pub live hovered: Setting? = if @mouse is some((x, y)) and @box is some(box) {
+  square_at(x - box.x, y - box.y, box.width)
+} else {
+  none
+}
+
+task follow_box {
+  run while @mouse is not none
+
+  await page.watch_rect("#chart", moved => @box = moved)
+}
+
+fn follow_mouse(event: PointerEvent) {
+  if not event.touch { @mouse = (event.client_x, event.client_y) }
 }
 
 fn steer(event: KeyEvent) {
@@ -47,7 +70,7 @@ pub view Chart() {
 
   // A finger is wider than a square on a phone, so its first tap only aims.
   fn pick(event: PointerEvent) {
-    setting = square_under(event) else return
+    setting = square_at(event.x, event.y, event.width) else return
     is_sure = not @is_finger or setting == game.aim
     game.aim_at(setting)
     if is_sure { game.nudge() }
@@ -62,8 +85,9 @@ pub view Chart() {
     aria-label="Chart of timing against strength. The arrow keys aim, and Enter nudges."
     tabindex="0"
     on.pointerdown={@is_finger = event.touch}
-    on.pointermove={if not event.touch { game.hover_over(square_under(event)) }}
-    on.pointerleave={game.hover_over(none)}
+    on.pointerover={follow_mouse(event)}
+    on.pointermove={follow_mouse(event)}
+    on.pointerleave={if not event.touch { @mouse = none }}
     on.click={pick(event)}
     on.keydown={steer(event)}
   >

@@ -43,8 +43,8 @@ pub live review = lantern.review(@current.cricket.breed, @misses)
 
 pub var aim = Setting { timing: 5, strength: 9 }
 
-// The square under the mouse, unless the aim has moved since the mouse did.
-pub var hovered: Setting? = none
+// Whether the mouse has moved since the aim did, anywhere on the page.
+pub var is_mouse_later = false
 
 pub var playing = playback.left_alone(@shelf.current().cricket)
 pub var is_peeking = false
@@ -138,10 +138,10 @@ fn jump_to(tick: Size) {
 
 pub fn aim_at(setting: Setting) {
   @aim = setting
-  @hovered = none
+  @is_mouse_later = false
 }
 
-pub fn hover_over(square: Setting?) { @hovered = square }
+pub fn note_mouse_move() { @is_mouse_later = true }
 
 pub fn examine(square: Setting) -> Finding {
   lantern.examine(@current.cricket.breed, @misses, square)

@@ -1,8 +1,11 @@
 // The lantern's button, and what it has to say. A won hunt has its review here instead.
+import ./chart
 import ./game
 import ./words
 
 pub view LanternBar() {
+  live explained = if game.is_mouse_later { chart.hovered else game.aim } else { game.aim }
+
   <div class="lantern" tabindex="-1">
     if not game.current.is_won() {
       <button on.click={game.set_lantern(not game.is_lit)}>
@@ -18,7 +21,7 @@ pub view LanternBar() {
         }
       </p>
       if game.is_lit {
-        <p id="finding">{words.of_finding(game.examine(game.hovered else game.aim))}</p>
+        <p id="finding">{words.of_finding(game.examine(@explained))}</p>
       } else if not game.current.is_won() {
         <p class="muted">"The lantern shows where the spot can still be."</p>
         if not game.current.has_used_lantern {

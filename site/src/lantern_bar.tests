@@ -281,3 +281,26 @@ test "after a scroll, the square that's now under the mouse is explained" {
   scroll(tab, 120.0)
   expect text_of(tab, "#finding") == after
 }
+
+test "a scroll leaves the words about an aim that has moved since the mouse did" {
+  tab = open_on_laptop()
+  tab.focus(css("#chart"))
+  point_at_square(tab, 9, 8)
+  for _ in 0..3 { tab.press("left") }
+  expect text_of(tab, "#finding") == not_here
+  scroll(tab, 120.0)
+  expect text_of(tab, "#finding") == not_here
+}
+
+test "a scroll can bring a square under the mouse, and take the squares away again" {
+  tab = open_on_laptop()
+  aim(tab, 4, 6)
+  scroll(tab, -1000.0)
+  tab.point_at(css("#advice"), 200.0, 5.0)
+  expect text_of(tab, "#finding") == not_here
+  for (distance, finding) in [(60.0, near_edge), (-60.0, not_here)] {
+    tab.scroll_by(css("main"), 0.0, distance)
+    wait(1s)
+    expect text_of(tab, "#finding") == finding
+  }
+}
