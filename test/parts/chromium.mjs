@@ -61,25 +61,37 @@ export async function openBrowser(folder) {
   const server = await serve(folder);
   const { send, next } = connect(child);
 
+  // Loads the page with `setUp` ahead of its own script. `device` has the DevTools commands to send
+  // first, each with its parameters.
+  async function open(setUp, device = {}) {
+    const { targetId } = await send("Target.createTarget", { url: "about:blank" });
+    const { sessionId } = await send("Target.attachToTarget", { targetId, flatten: true });
+    const ask = (method, params) => send(method, params, sessionId);
+    await ask("Page.enable");
+    for (const [method, params] of Object.entries(device)) await ask(method, params);
+    await ask("Page.addScriptToEvaluateOnNewDocument", { source: setUp });
+    const loaded = next("Page.loadEventFired");
+    await ask("Page.navigate", { url: `http://127.0.0.1:${server.address().port}/` });
+    await loaded;
+    return {
+      ask,
+      close: () => send("Target.closeTarget", { targetId }),
+      async evaluate(expression) {
+        const settings = { expression, awaitPromise: true, returnByValue: true };
+        const reply = await ask("Runtime.evaluate", settings);
+        if (reply.exceptionDetails) throw new Error(reply.exceptionDetails.exception.description);
+        return reply.result.value;
+      },
+    };
+  }
+
   return {
-    // Loads the page with `setUp` ahead of its own script, and returns the value of `expression`.
+    open,
+
+    // Gives the value of `expression` in a page of its own.
     async run(setUp, expression) {
-      const { targetId } = await send("Target.createTarget", { url: "about:blank" });
-      const { sessionId } = await send("Target.attachToTarget", { targetId, flatten: true });
-      const ask = (method, params) => send(method, params, sessionId);
-      await ask("Page.enable");
-      await ask("Page.addScriptToEvaluateOnNewDocument", { source: setUp });
-      const loaded = next("Page.loadEventFired");
-      await ask("Page.navigate", { url: `http://127.0.0.1:${server.address().port}/` });
-      await loaded;
-      const reply = await ask("Runtime.evaluate", {
-        expression,
-        awaitPromise: true,
-        returnByValue: true,
-      });
-      await send("Target.closeTarget", { targetId });
-      if (reply.exceptionDetails) throw new Error(reply.exceptionDetails.exception.description);
-      return reply.result.value;
+      const page = await open(setUp);
+      return page.evaluate(expression).finally(page.close);
     },
 
     async close() {

@@ -1,0 +1,73 @@
+// Plays the built page, with browser settings that a page test doesn't have.
+const breeds = ["tin", "copper", "brass", "jade", "garnet", "midnight"];
+const spot = { timing: 12, strength: 6 };
+
+const misses = Array.from({ length: 240 }, (_, i) => ({
+  timing: i % 20,
+  strength: 1 + Math.floor(i / 20),
+})).filter(({ timing, strength }) => timing !== spot.timing || strength !== spot.strength);
+
+export const missedTimes = (count) => ({ tried: misses.slice(0, count) });
+export const wonIn = (count) => ({ tried: [...misses.slice(0, count - 1), spot] });
+
+// Every cricket here has its spot at 60%, strength 6. `begun` replaces parts of a breed's hunt.
+export function savedGame(begun = () => ({})) {
+  const fresh = (breed) => ({ cricket: { breed, swing: 6, lever: 2 }, tried: [] });
+  const hunts = breeds.map((breed) => ({ ...fresh(breed), ...begun(breed) }));
+  return JSON.stringify({ chosen: "tin", hunts });
+}
+
+// `shelf` is the saved text, or null for a first visit.
+export async function openGame(browser, shelf, device) {
+  const save = shelf === null ? "" : `localStorage.setItem("shelf", ${JSON.stringify(shelf)});`;
+  const page = await browser.open(`localStorage.clear(); ${save}`, device);
+
+  // Calls a function in the page, and then waits for what it changed to be drawn.
+  async function call(steps, ...values) {
+    const result = await page.evaluate(`(${steps})(...${JSON.stringify(values)})`);
+    await page.evaluate(`new Promise((done) => requestAnimationFrame(() => setTimeout(done)))`);
+    return result;
+  }
+
+  await call(async () => {
+    while (!document.querySelector("#chart")) await new Promise(requestAnimationFrame);
+  });
+
+  const press = (label) =>
+    call((label) => {
+      const buttons = [...document.querySelectorAll("button")];
+      buttons.find((button) => button.textContent.trim().startsWith(label)).click();
+    }, label);
+
+  const slide = (label, value) =>
+    call((label, value) => {
+      const slider = document.querySelector(`[aria-label=${label}]`);
+      slider.value = value;
+      slider.dispatchEvent(new Event("input", { bubbles: true }));
+    }, label, value);
+
+  async function aim(timing, strength) {
+    await slide("Timing", timing);
+    await slide("Strength", strength);
+  }
+
+  return {
+    ...page,
+    call,
+    press,
+    aim,
+    text: (selector) => call((it) => document.querySelector(it).textContent.trim(), selector),
+
+    async nudge(timing, strength) {
+      await aim(timing, strength);
+      await press("Nudge");
+      await press("Skip to the result");
+    },
+
+    async resize(width, height, deviceScaleFactor = 1) {
+      const metrics = { width, height, deviceScaleFactor, mobile: false };
+      await page.ask("Emulation.setDeviceMetricsOverride", metrics);
+      await call(() => {});
+    },
+  };
+}
