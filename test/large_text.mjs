@@ -3,7 +3,7 @@
 import assert from "node:assert/strict";
 import { after, test } from "node:test";
 import { openBrowser } from "./parts/chromium.mjs";
-import { openGame, savedGame, wonIn } from "./parts/player.mjs";
+import { openGame, savedGame, screens, wonIn } from "./parts/player.mjs";
 
 const browser = await openBrowser(process.env.SITE);
 after(() => browser.close());
@@ -29,4 +29,66 @@ for (const size of [20, 24]) {
     }
     await game.close();
   });
+}
+
+// This runs in the page.
+function misplacedWords() {
+  const faults = [];
+  const root = document.documentElement;
+  if (root.scrollWidth > root.clientWidth) faults.push("the page scrolls sideways");
+
+  const overlap = (a, b) =>
+    Math.min(a.right, b.right) - Math.max(a.left, b.left) > 0.5 &&
+    Math.min(a.bottom, b.bottom) - Math.max(a.top, b.top) > 0.5;
+  const holds = (frame, box) =>
+    Math.max(frame.left - box.left, box.right - frame.right) <= 0.5 &&
+    Math.max(frame.top - box.top, box.bottom - frame.bottom) <= 0.5;
+
+  const words = drawnWords();
+  const solids = [...document.querySelectorAll("button, input, .token, #chart, #dial, #tape")].map(
+    (solid) => [solid, solid.getBoundingClientRect()],
+  );
+  words.forEach(({ text, element, boxes }, i) => {
+    const [box] = boxes;
+    if (boxes.length > 1) faults.push(`"${text}" is split between lines`);
+    for (let frame = element; frame !== document.body; frame = frame.parentElement) {
+      if (frame.matches("button, .panel, .alert, svg, main") && !holds(frame.getBoundingClientRect(), box)) {
+        faults.push(`"${text}" leaves its ${frame.localName}`);
+      }
+    }
+    for (const other of words.slice(0, i)) {
+      if (overlap(box, other.boxes[0])) faults.push(`"${text}" runs into "${other.text}"`);
+    }
+    for (const [solid, room] of solids) {
+      if (!solid.contains(element) && overlap(box, room)) faults.push(`"${text}" runs into a ${solid.localName}`);
+    }
+  });
+  return faults;
+}
+
+// The layout changes at these widths, in letters, so each is tried from both sides.
+const breaks = [20, 35, 53.75, 67.5];
+
+for (const size of [16, 20, 24]) {
+  for (const [name, [shelf, steps]] of Object.entries(screens)) {
+    test(`every word of ${name} is whole and in its place, with text of ${size} px`, async () => {
+      const edges = breaks.flatMap((letters) => [letters * size, letters * size + 1]);
+      const widths = [320, 340, 390, 561, 700, 861, 900, 1280, 1920, ...edges];
+      const faults = [];
+
+      // A touch screen gets larger words, and a short window gets a narrower page.
+      for (const [enabled, height] of [[true, 900], [false, 500]]) {
+        const touch = { "Emulation.setTouchEmulationEnabled": { enabled } };
+        const game = await openGame(browser, shelf, { ...textSize(size), ...touch });
+        await steps(game);
+        for (const width of widths) {
+          await game.resize(width, height);
+          const found = await game.call(misplacedWords);
+          faults.push(...found.map((fault) => `${width} by ${height}: ${fault}`));
+        }
+        await game.close();
+      }
+      assert.deepEqual(faults, []);
+    });
+  }
 }

@@ -1,4 +1,7 @@
 // Plays the built page, with browser settings that a page test doesn't have.
+import { readFileSync } from "node:fs";
+
+const wordsSource = readFileSync(new URL("words.js", import.meta.url), "utf8");
 const breeds = ["tin", "copper", "brass", "jade", "garnet", "midnight"];
 const spot = { timing: 12, strength: 6 };
 
@@ -7,7 +10,7 @@ const misses = Array.from({ length: 240 }, (_, i) => ({
   strength: 1 + Math.floor(i / 20),
 })).filter(({ timing, strength }) => timing !== spot.timing || strength !== spot.strength);
 
-export const missedTimes = (count) => ({ tried: misses.slice(0, count) });
+const missedTimes = (count) => ({ tried: misses.slice(0, count) });
 export const wonIn = (count) => ({ tried: [...misses.slice(0, count - 1), spot] });
 
 // Every cricket here has its spot at 60%, strength 6. `begun` replaces parts of a breed's hunt.
@@ -20,7 +23,7 @@ export function savedGame(begun = () => ({})) {
 // `shelf` is the saved text, or null for a first visit.
 export async function openGame(browser, shelf, device) {
   const save = shelf === null ? "" : `localStorage.setItem("shelf", ${JSON.stringify(shelf)});`;
-  const page = await browser.open(`localStorage.clear(); ${save}`, device);
+  const page = await browser.open(`localStorage.clear(); ${save}${wordsSource}`, device);
 
   // Calls a function in the page, and then waits for what it changed to be drawn.
   async function call(steps, ...values) {
@@ -71,3 +74,23 @@ export async function openGame(browser, shelf, device) {
     },
   };
 }
+
+// Between them, these show each part of the page with the longest words that it has. Each is a
+// save to begin with, and then the steps to take.
+export const screens = {
+  "a first visit": [null, async () => {}],
+  "a damaged save": ["damaged", (game) => game.press("Peek inside")],
+  "a trial": [savedGame(), (game) => game.press("Nudge")],
+  "a long hunt": [
+    savedGame((breed) => (breed === "tin" ? missedTimes(239) : wonIn(12))),
+    async (game) => {
+      await game.press("Light the lantern");
+      await game.press("Peek inside");
+      await game.nudge(12, 7);
+    },
+  ],
+  "a win": [
+    savedGame((breed) => (breed === "brass" ? {} : wonIn(240))),
+    (game) => game.press("Mute"),
+  ],
+};
