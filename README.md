@@ -59,7 +59,10 @@ the sliders come after it. So a phone of 390 by 800 shows the cricket, the tape,
 color wheel, the verdict and its button without scrolling, and one of 390 by 664 shows them from one
 scroll position. Wherever the chart and the lantern's button both show, so do the lantern's words.
 
-A cricket's tab holds all of its words, on any screen from 320 px wide.
+With the browser's text at any size up to 24 px, on any screen from 320 px wide, no word is cut off
+or leaves its tab or panel. Larger text gets the narrow layout sooner, at 1290 px for 24 px. Where a
+screen is under 20 letters wide, the tabs take two rows and the rest is stacked, so it takes more
+scrolling.
 
 ## Quick trials
 

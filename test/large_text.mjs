@@ -83,7 +83,7 @@ for (const size of [16, 20, 24]) {
         await steps(game);
         for (const width of widths) {
           await game.resize(width, height);
-          const found = await game.call(misplacedWords);
+          const found = await game.evaluate(`(${misplacedWords})()`);
           faults.push(...found.map((fault) => `${width} by ${height}: ${fault}`));
         }
         await game.close();

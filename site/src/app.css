@@ -29,7 +29,9 @@ footer { max-width: 44rem; margin-inline: auto; font-size: 0.8rem; text-align: c
 /* A long count takes two lines within the row, so that it doesn't push the chart down. */
 #count { flex: 1; line-height: 1.1; text-align: end; }
 
-@media (max-width: 860px) {
+/* Larger text needs more room, so here and in the other sheets, a width in pixels is also given in
+   letters. */
+@media (width <= max(860px, 53.75em)) {
   main { max-width: 40rem; gap: 0.4rem; padding: 0.4rem 0.6rem 1rem; }
 
   /* Room is kept for both sound buttons, so that the chart doesn't move when one goes. */
@@ -48,4 +50,15 @@ footer { max-width: 44rem; margin-inline: auto; font-size: 0.8rem; text-align: c
   .search :global(.lantern) { grid-row: 3; }
   .heading { grid-row: 4; }
   .search :global(.controls) { grid-row: 5; }
+}
+
+/* Only large text leaves a screen this few letters wide. What's side by side is then stacked. */
+@media (width < 20em) {
+  main { padding-inline: 0.3rem; }
+  header { grid-template-columns: minmax(0, 1fr); gap: 0.3rem; }
+  .sound { justify-content: start; }
+  .alert, .heading .row { flex-wrap: wrap; gap: 0.3rem 0.5rem; }
+  .peek { position: static; justify-content: end; padding: 0 0.5rem 0.5rem; }
+  .search { padding-inline: 0.4rem; }
+  .result { margin-inline: 0.4rem; }
 }

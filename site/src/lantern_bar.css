@@ -13,9 +13,15 @@ button { grid-area: 1 / 1; padding-inline: 0; }
   visibility: hidden;
 }
 
-@media (max-width: 860px) {
+@media (width <= max(860px, 53.75em)) {
   .lantern { padding-bottom: 0.4rem; border-bottom: 1px solid var(--border); font-size: 0.8rem; }
 
   /* The button is at the foot, so that whoever scrolls down to it has the words in view too. */
   button { align-self: end; }
+}
+
+@media (width < 20em) {
+  .lantern { grid-template-columns: minmax(0, 1fr); }
+  .words, .lantern::before { grid-column: 1; }
+  button { grid-row: 2; }
 }

@@ -40,7 +40,7 @@ small { color: var(--muted-foreground); font-weight: 400; }
 
 /* A long best has no room beside the token here, so it gets the whole width of its tab. A short
    window narrows the page too, so this goes by the row's own width. */
-@media (width > 860px) {
+@media (width > max(860px, 53.75em)) {
   @container (width < 70rem) {
     nav :global([role=tab]) { display: grid; grid-template-columns: auto 1fr; gap: 0 0.4rem; padding: 0.35rem 0.5rem; text-align: start; }
     .token { width: 1.25rem; height: 1.25rem; }
@@ -50,7 +50,7 @@ small { color: var(--muted-foreground); font-weight: 400; }
   }
 }
 
-@media (max-width: 860px) {
+@media (width <= max(860px, 53.75em)) {
   nav :global([role=tablist]) { gap: 0.2rem; }
   nav :global([role=tab]) { flex-direction: column; gap: 0.15rem; padding: 0.2rem 0; font-size: 0.7rem; }
   .token { width: 1.5rem; height: 1.5rem; }
@@ -58,4 +58,8 @@ small { color: var(--muted-foreground); font-weight: 400; }
 
   /* A best may take two lines, and room is kept for both so that a win doesn't move the chart. */
   small { min-height: 2lh; font-size: 0.65rem; line-height: 0.8125rem; }
+}
+
+@media (width < 20em) {
+  nav :global([role=tablist]) { grid-template-columns: repeat(3, minmax(0, 1fr)); }
 }

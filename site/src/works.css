@@ -20,3 +20,11 @@
 .shove { stroke: var(--brass); stroke-width: 3; stroke-linecap: round; }
 .landing { fill: var(--brass); }
 .dot { fill: var(--swing); }
+
+/* The button above the lesson is taller on a touch screen. */
+@media (pointer: coarse) { .lesson { padding-top: 3.25rem; } }
+
+@media (width < 20em) {
+  .works { grid-template-columns: minmax(0, 1fr); aspect-ratio: auto; }
+  .lesson { padding: 0 0.75rem 0.5rem; }
+}

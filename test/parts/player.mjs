@@ -70,7 +70,7 @@ export async function openGame(browser, shelf, device) {
     async resize(width, height, deviceScaleFactor = 1) {
       const metrics = { width, height, deviceScaleFactor, mobile: false };
       await page.ask("Emulation.setDeviceMetricsOverride", metrics);
-      await call(() => {});
+      while ((await page.evaluate("innerWidth")) !== width);
     },
   };
 }
