@@ -4,7 +4,7 @@ import assert from "node:assert/strict";
 import { readFileSync } from "node:fs";
 import { after, test } from "node:test";
 import { openBrowser } from "./parts/chromium.mjs";
-import { openGame, savedGame } from "./parts/player.mjs";
+import { openGame, savedGame, screens, wonIn } from "./parts/player.mjs";
 
 const pixelsSource = readFileSync(new URL("parts/pixels.js", import.meta.url), "utf8");
 const browser = await openBrowser(process.env.SITE);
@@ -40,15 +40,24 @@ async function faintWords(game, selector) {
   return words.filter((it) => !(it.contrast >= 4.5)).map((it) => `${it.text}: ${it.contrast.toFixed(1)}`);
 }
 
-// The contrast that a line has along nine tenths of its length. The rest may cross other lines.
-async function contrastOfLine(game, selector) {
-  const show = (how) => game.call((it, how) => (document.querySelector(it).style.visibility = how), selector, how);
+const setVisibility = (game, ...values) =>
+  game.call((selector, how) => (document.querySelector(selector).style.visibility = how), ...values);
+
+// The contrast that a line has along that share of its length. The rest may cross other lines.
+async function contrastOfLine(game, selector, share = 0.9) {
   const shown = await picture(game);
-  await show("hidden");
+  await setVisibility(game, selector, "hidden");
   const hidden = await picture(game);
-  await show("");
+  await setVisibility(game, selector, "");
   const line = `document.querySelector("${selector}")`;
-  return measure(game, `contrastAlong(${line}, ${shown}, ${hidden})[20]`);
+  return measure(game, `contrastAlong(${line}, ${shown}, ${hidden})[${Math.round(200 * (1 - share))}]`);
+}
+
+// The color in each match, a little way in from the left of its middle.
+async function colorsOf(game, selector) {
+  const boxes = `[...document.querySelectorAll("${selector}")].map((it) => it.getBoundingClientRect())`;
+  const spot = "(colorAt) => (box) => colorAt(box.x + 0.15 * box.width, box.y + 0.5 * box.height)";
+  return measure(game, `${boxes}.map((${spot})(${await picture(game)}))`);
 }
 
 function assertAtLeast(least, value, what) {
@@ -61,6 +70,42 @@ for (const scheme of ["dark", "light"]) {
     await game.nudge(7, 6);
     assert.deepEqual(await faintWords(game, "[aria-selected=true], #chart, #tape, #dial"), []);
     for (const line of [".trace", ".aim"]) assertAtLeast(3, await contrastOfLine(game, line), line);
+    assertAtLeast(await contrastOfLine(game, ".ghost", 0.1), await contrastOfLine(game, ".trace"), "the wave");
     await game.close();
+  });
+
+  for (const [name, [shelf, steps]] of Object.entries(screens)) {
+    test(`every word of ${name} can be read in a ${scheme} theme`, async () => {
+      const game = await openInTheme(shelf, scheme);
+      await steps(game);
+      assert.deepEqual(await faintWords(game, "body"), []);
+      await game.close();
+    });
+  }
+
+  test(`the aim's outline shows in a ${scheme} theme, at an edge or among any colors`, async () => {
+    for (const shelf of [savedGame(), savedGame(() => wonIn(1))]) {
+      const game = await openInTheme(shelf, scheme);
+      for (const [timing, strength] of [[0, 1], [13, 9], [19, 12]]) {
+        await game.aim(timing, strength);
+        assertAtLeast(3, await contrastOfLine(game, ".aim", 1), `the aim at ${[timing, strength]}`);
+      }
+      await game.close();
+    }
+  });
+
+  test(`the squares keep their colors in a ${scheme} theme, and the dial's moon shows`, async () => {
+    const charts = [];
+    for (const theme of [null, scheme]) {
+      const game = await openInTheme(savedGame(() => wonIn(1)), theme);
+      charts.push(await colorsOf(game, ".tile rect"));
+      const moon = await colorsOf(game, "#dial .light");
+      await setVisibility(game, "#dial .light", "hidden");
+      const behind = await colorsOf(game, "#dial .light");
+      assertAtLeast(3, await game.evaluate(`contrast(${moon}, ${behind})`), "the moon");
+      await game.close();
+    }
+    assert.equal(charts[0].length, 240);
+    assert.deepEqual(charts[1], charts[0]);
   });
 }

@@ -20,10 +20,16 @@ export function savedGame(begun = () => ({})) {
   return JSON.stringify({ chosen: "tin", hunts });
 }
 
+// Every frame has the same time, so a trial stays as it is until it's skipped.
+const stopClock = `{
+  const nextFrame = requestAnimationFrame;
+  window.requestAnimationFrame = (draw) => nextFrame(() => draw(0));
+}`;
+
 // `shelf` is the saved text, or null for a first visit.
 export async function openGame(browser, shelf, device) {
   const save = shelf === null ? "" : `localStorage.setItem("shelf", ${JSON.stringify(shelf)});`;
-  const page = await browser.open(`localStorage.clear(); ${save}${wordsSource}`, device);
+  const page = await browser.open(`localStorage.clear(); ${save}${stopClock}${wordsSource}`, device);
 
   // Calls a function in the page, and then waits for what it changed to be drawn.
   async function call(steps, ...values) {
