@@ -64,6 +64,10 @@ or leaves its tab or panel. Larger text gets the narrow layout sooner, at 1290 p
 screen is under 20 letters wide, the tabs take two rows and the rest is stacked, so it takes more
 scrolling.
 
+In a contrast theme, dark or light, the words, the tape's wave and the aim's outline take the theme's
+colors. Words have a contrast of at least 4.5 to 1, and the wave and the outline 3 to 1. The squares
+and the two pictures of the cricket keep their own colors.
+
 ## Quick trials
 
 With **Quick trials** on, a win ends after four beats. A miss ends after the fewest whole beats, four

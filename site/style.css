@@ -40,6 +40,9 @@ main :is(h2, p) { margin: 0; }
   text-anchor: middle;
 }
 
+/* A contrast theme replaces what's behind a drawing, but none of the drawing's own colors. */
+@media (forced-colors: active) { :where(.drawing text) { fill: CanvasText; } }
+
 .metal-tin { --metal: #a9b8c9; }
 .metal-copper { --metal: #dc8455; }
 .metal-brass { --metal: #d4ad3f; }

@@ -23,10 +23,13 @@ async function openInTheme(shelf, scheme) {
   return game;
 }
 
-// Gives an expression for a picture of the window, which `readPicture` has read.
-async function picture(game) {
-  const { data } = await game.ask("Page.captureScreenshot", { optimizeForSpeed: true });
-  return `await readPicture("${data}")`;
+// Gives an expression that reads a picture of the first match, with a little of what's round it.
+async function picture(game, selector) {
+  const box = await game.evaluate(`document.querySelector("${selector}").getBoundingClientRect().toJSON()`);
+  const [x, y] = [box.x, box.y].map((edge) => Math.max(Math.floor(edge) - 2, 0));
+  const clip = { x, y, width: Math.ceil(box.width) + 4, height: Math.ceil(box.height) + 4, scale: 1 };
+  const { data } = await game.ask("Page.captureScreenshot", { clip, optimizeForSpeed: true });
+  return `await readPicture("${data}", ${x}, ${y})`;
 }
 
 const measure = (game, expression) => game.evaluate(`(async () => ${expression})()`);
@@ -34,7 +37,7 @@ const measure = (game, expression) => game.evaluate(`(async () => ${expression})
 async function faintWords(game, selector) {
   const words = await measure(
     game,
-    `contrastOfWords(${await picture(game)}).filter((it) => it.element.closest("${selector}"))`,
+    `contrastOfWords(${await picture(game, "main")}).filter((it) => it.element.closest("${selector}"))`,
   );
   assert.ok(words.length > 0);
   return words.filter((it) => !(it.contrast >= 4.5)).map((it) => `${it.text}: ${it.contrast.toFixed(1)}`);
@@ -45,19 +48,19 @@ const setVisibility = (game, ...values) =>
 
 // The contrast that a line has along that share of its length. The rest may cross other lines.
 async function contrastOfLine(game, selector, share = 0.9) {
-  const shown = await picture(game);
+  const shown = await picture(game, selector);
   await setVisibility(game, selector, "hidden");
-  const hidden = await picture(game);
+  const hidden = await picture(game, selector);
   await setVisibility(game, selector, "");
   const line = `document.querySelector("${selector}")`;
   return measure(game, `contrastAlong(${line}, ${shown}, ${hidden})[${Math.round(200 * (1 - share))}]`);
 }
 
-// The color in each match, a little way in from the left of its middle.
-async function colorsOf(game, selector) {
-  const boxes = `[...document.querySelectorAll("${selector}")].map((it) => it.getBoundingClientRect())`;
+// The color of each such part of a drawing, a little way in from its left edge.
+async function colorsOf(game, drawing, part) {
+  const boxes = `[...document.querySelectorAll("${drawing} ${part}")].map((it) => it.getBoundingClientRect())`;
   const spot = "(colorAt) => (box) => colorAt(box.x + 0.15 * box.width, box.y + 0.5 * box.height)";
-  return measure(game, `${boxes}.map((${spot})(${await picture(game)}))`);
+  return measure(game, `${boxes}.map((${spot})(${await picture(game, drawing)}))`);
 }
 
 function assertAtLeast(least, value, what) {
@@ -98,10 +101,10 @@ for (const scheme of ["dark", "light"]) {
     const charts = [];
     for (const theme of [null, scheme]) {
       const game = await openInTheme(savedGame(() => wonIn(1)), theme);
-      charts.push(await colorsOf(game, ".tile rect"));
-      const moon = await colorsOf(game, "#dial .light");
+      charts.push(await colorsOf(game, "#chart", ".tile rect"));
+      const moon = await colorsOf(game, "#dial", ".light");
       await setVisibility(game, "#dial .light", "hidden");
-      const behind = await colorsOf(game, "#dial .light");
+      const behind = await colorsOf(game, "#dial", ".light");
       assertAtLeast(3, await game.evaluate(`contrast(${moon}, ${behind})`), "the moon");
       await game.close();
     }

@@ -6,6 +6,7 @@ svg:focus:not(:focus-visible) { outline: none; }
 .glow { pointer-events: none; }
 stop { stop-color: var(--lamplight); }
 .aim { fill: none; stroke: white; stroke-width: 2.5; pointer-events: none; }
+.halo { display: none; fill: none; stroke: Canvas; stroke-width: 5.5; pointer-events: none; }
 .track { fill: none; stroke: var(--ink); stroke-width: 6; pointer-events: none; }
 .countdown { fill: none; stroke: white; stroke-width: 4; pointer-events: none; }
 
@@ -27,3 +28,10 @@ stop { stop-color: var(--lamplight); }
 @media (hover: hover) { .blank:hover { fill: #3a4875; } }
 @media (max-width: 560px) { text { font-size: 20px; } }
 @media (prefers-reduced-motion: reduce) { .face { animation: none; } }
+
+/* No one color shows against both the squares and a theme's background, so the aim gets a halo. */
+@media (forced-colors: active) {
+  .axis { fill: CanvasText; }
+  .aim { stroke: CanvasText; }
+  .halo { display: inline; }
+}

@@ -108,16 +108,13 @@ pub view Chart() {
     if game.stage.is_under_way() and game.playing.setting is some(setting) {
       <Countdown setting={setting}/>
     }
-    <rect
-      class="aim"
-      transform={placement(game.aim)}
-      x="-18"
-      y="-18"
-      width="36"
-      height="36"
-      rx="9"
-    />
+    <Outline class="halo"/>
+    <Outline class="aim"/>
   </svg>
+}
+
+view Outline(...rect) {
+  <rect transform={placement(game.aim)} x="-18" y="-18" width="36" height="36" rx="9" .../>
 }
 
 // A result is a flat square of color with an arrow, so a glow is a round, pale light.

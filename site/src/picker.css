@@ -63,3 +63,9 @@ small { color: var(--muted-foreground); font-weight: 400; }
 @media (width < 20em) {
   nav :global([role=tablist]) { grid-template-columns: repeat(3, minmax(0, 1fr)); }
 }
+
+/* The look gives the chosen tab's words the color that goes with the theme's highlight. */
+@media (forced-colors: active) {
+  nav :global([aria-selected=true]) { border-color: Highlight; background: Highlight; }
+  small { color: inherit; }
+}

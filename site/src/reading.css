@@ -27,3 +27,5 @@ h2 { font: 500 1.6rem var(--font-heading); }
   .reading { grid-template-columns: minmax(0, 1fr); }
   svg { order: 1; max-width: 8rem; }
 }
+
+@media (forced-colors: active) { .light { fill: CanvasText; } }

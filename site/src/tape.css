@@ -6,3 +6,8 @@ polyline { fill: none; stroke-linejoin: round; }
 .nudge path { stroke: var(--brass); stroke-width: 1.5; }
 .nudge rect { fill: var(--brass); }
 .nudge text { fill: var(--ink); font-size: 12px; font-weight: 600; }
+
+@media (forced-colors: active) {
+  .ghost, .trace, .nudge path { stroke: CanvasText; }
+  .ghost { opacity: 0.4; }
+}

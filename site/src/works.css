@@ -1,11 +1,12 @@
 .works {
+  --night: #0e2447;
   --swing: #7fdcff;
   --still: #ff8fa3;
   display: grid;
   grid-template-columns: 58% 1fr;
   align-items: center;
   aspect-ratio: 510 / 300;
-  background: #0e2447;
+  background: var(--night);
 }
 
 .lesson { display: grid; gap: 0.6em; padding: 2.5rem 0.75rem 0.25rem 0; font-size: clamp(0.72rem, 1.15vw, 0.95rem); line-height: 1.35; }
@@ -27,4 +28,10 @@
 @media (width < 20em) {
   .works { grid-template-columns: minmax(0, 1fr); aspect-ratio: auto; }
   .lesson { padding: 0 0.75rem 0.5rem; }
+}
+
+/* Like the scene that it replaces, this picture keeps its night in a contrast theme. */
+@media (forced-colors: active) {
+  svg { forced-color-adjust: none; scale: 0.94; border-radius: 12px; background: var(--night); }
+  text { fill: var(--moonlight); }
 }

@@ -1,5 +1,5 @@
 // Runs in the page. Reads a screenshot, and measures contrast as WCAG does.
-async function readPicture(base64) {
+async function readPicture(base64, left, top) {
   const bytes = Uint8Array.from(atob(base64), (letter) => letter.charCodeAt(0));
   const picture = await createImageBitmap(new Blob([bytes]));
   const pen = new OffscreenCanvas(picture.width, picture.height).getContext("2d");
@@ -8,7 +8,8 @@ async function readPicture(base64) {
 
   // Gives the color at a place in the window, as 0xRRGGBB.
   return (x, y) => {
-    const at = 4 * (Math.floor(y * devicePixelRatio) * picture.width + Math.floor(x * devicePixelRatio));
+    const [column, row] = [x - left, y - top].map((it) => Math.floor(it * devicePixelRatio));
+    const at = 4 * (row * picture.width + column);
     return (data[at] << 16) | (data[at + 1] << 8) | data[at + 2];
   };
 }
