@@ -31,7 +31,7 @@ footer { max-width: 44rem; margin-inline: auto; font-size: 0.8rem; text-align: c
 
 /* Larger text needs more room, so here and in the other sheets, a width in pixels is also given in
    letters. */
-@media (width <= max(860px, 53.75em)) {
+@media (max-width: 860px), (max-width: 53.75em) {
   main { max-width: 40rem; gap: 0.4rem; padding: 0.4rem 0.6rem 1rem; }
 
   /* Room is kept for both sound buttons, so that the chart doesn't move when one goes. */

@@ -13,7 +13,7 @@ button { grid-area: 1 / 1; padding-inline: 0; }
   visibility: hidden;
 }
 
-@media (width <= max(860px, 53.75em)) {
+@media (max-width: 860px), (max-width: 53.75em) {
   .lantern { padding-bottom: 0.4rem; border-bottom: 1px solid var(--border); font-size: 0.8rem; }
 
   /* The button is at the foot, so that whoever scrolls down to it has the words in view too. */

@@ -40,7 +40,7 @@ small { color: var(--muted-foreground); font-weight: 400; }
 
 /* A long best has no room beside the token here, so it gets the whole width of its tab. A short
    window narrows the page too, so this goes by the row's own width. */
-@media (width > max(860px, 53.75em)) {
+@media (width > 860px) and (width > 53.75em) {
   @container (width < 70rem) {
     nav :global([role=tab]) { display: grid; grid-template-columns: auto 1fr; gap: 0 0.4rem; padding: 0.35rem 0.5rem; text-align: start; }
     .token { width: 1.25rem; height: 1.25rem; }
@@ -50,7 +50,7 @@ small { color: var(--muted-foreground); font-weight: 400; }
   }
 }
 
-@media (width <= max(860px, 53.75em)) {
+@media (max-width: 860px), (max-width: 53.75em) {
   nav :global([role=tablist]) { gap: 0.2rem; }
   nav :global([role=tab]) { flex-direction: column; gap: 0.15rem; padding: 0.2rem 0; font-size: 0.7rem; }
   .token { width: 1.5rem; height: 1.5rem; }

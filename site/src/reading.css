@@ -13,7 +13,7 @@ h2 { font: 500 1.6rem var(--font-heading); }
 .hand { fill: none; stroke: var(--ink); stroke-width: 3.5; stroke-linecap: round; stroke-linejoin: round; }
 .light { fill: var(--moonlight); }
 
-@media (width <= max(860px, 53.75em)) {
+@media (max-width: 860px), (max-width: 53.75em) {
   .reading { grid-template-columns: 8rem 1fr; gap: 0.6rem; align-items: start; min-height: 7.75rem; padding: 0 0 0.4rem; }
   .words { gap: 0.25rem; }
   h2 { font-size: 1.3rem; }
