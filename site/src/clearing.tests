@@ -1,7 +1,8 @@
 // What becomes of an open page when the site's data is cleared.
+import random
 import test_tabs { BrowserTab, css, open_tab, wait }
 import ./cricket { Cricket }
-import ./player { Earplugs, saved_shelf, text_of, try_nudge }
+import ./player { Earplugs, open_game, saved_shelf, start_nudge, text_of, try_nudge }
 import ./speaker { Speaker }
 
 with test_tabs, Speaker = Earplugs {}
@@ -27,4 +28,52 @@ test "each clearing on a first visit hides the spots afresh, and closes the cric
     expect text_of(tab, "#count") == "0 nudges" and tab.count(css("#works, .glow")) == 0
     expect text_of(tab, "#verdict") == "Chirp. Chirp. Chirp."
   }
+}
+
+type Step = nudge | peek | light | reload | clearing | missed_clearing
+
+fn is_giving_away(tab: BrowserTab) -> Bool { tab.count(css("#works, .glow")) > 0 }
+
+// Two games have the same six spots by chance about once in a thousand million times.
+test "no game comes back after a clearing, and a hunt that's given away can't set a best" {
+  set_time_limit(120s)
+  seed = each(0..6)
+  var rng = random.new(seed)
+  tabs = [if seed % 2 == 0 { open_tab("/") } else { open_game() }, open_tab("/")]
+  for tab in tabs { tab.set_frame_rate(1) }
+  var cleared = List<List<Cricket>>()
+  for _ in 0..30 {
+    tab = tabs[rng.below(2)]
+    step = Step.all[rng.below(Step.all.size)]
+    match step {
+      // A tab that missed a clearing learns of it here, and then has no trial to skip.
+      :nudge => start_nudge(tab, rng.below(20), 1)
+      :peek => tab.click(css(".peek button"))
+      :light => tab.click(css(".lantern button"))
+      :reload => tab.reload()
+      :clearing | :missed_clearing => {
+        if tab.stored(:local, "shelf") is not none { cleared.push(crickets(tab)) }
+        clear(tab, is_heard: step == :clearing)
+      }
+    }
+
+    wait(20ms)
+    if tab.stored(:local, "shelf") is none { continue }
+    expect not cleared.has(crickets(tab))
+    hunt = saved_shelf(tab).current()
+    expect hunt.has_peeked or hunt.has_used_lantern or not tabs.any(it => is_giving_away(it))
+  }
+}
+
+test "the cricket is closed up for a new hunt, even one that happens to have the same spot" {
+  tab = open_game()
+  fresh = tab.stored(:local, "shelf")
+  tab.click("Peek inside")
+  expect is_giving_away(tab)
+
+  // The tab misses a clearing, and then hears of another tab's first save.
+  clear(tab, is_heard: false)
+  tab.store(:local, "shelf", fresh)
+  wait(20ms)
+  expect text_of(tab, "#count") == "0 nudges" and not is_giving_away(tab)
 }
