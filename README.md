@@ -49,6 +49,9 @@ If a move can't be saved, a notice says so, and the game goes on in that tab. On
 next move saves the earlier ones too, after whatever other tabs have saved. A dismissed notice comes
 again if any tab saves the game and then this one fails to.
 
+Clearing the site's data begins a new game in every open tab, each time, with the spots hidden afresh
+and the cricket closed up.
+
 If the save can't be read, a new game begins, and a notice says so until it's dismissed or the page
 is reloaded. A tab that's already open shows the same notice, but begins the new save from the hunts
 that it has. The next save keeps the old text in the browser's storage as "shelf.unread", though the

@@ -99,3 +99,15 @@ test "a tab that missed another's save adds to it, after a failed save of its ow
   try_nudge(tab, 4, 1)
   expect saved_shelf(tab).current().tried.map(it => it.timing) == [1, 3, 2, 4]
 }
+
+test "a first visit's game is saved once other data has made room for it" {
+  tab = open_tab("/")
+  tab.store(:local, "filler", "x")
+  tab.set_storage_full(true)
+  try_nudge(tab, 1, 1)
+  tab.set_storage_full(false)
+  tab.store(:local, "filler", none)
+  try_nudge(tab, 2, 1)
+  tab.reload()
+  expect text_of(tab, "#count") == "2 nudges"
+}

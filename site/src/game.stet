@@ -10,19 +10,21 @@ import ./playback { Playback }
 import ./shelf { Shelf }
 import ./trial { trial_ticks }
 
-var first_shelf = Shelf(Random.below(1_000_000_000))
-
 // Once a save has failed, a slot ignores the other tabs, and if one of them saves, its `change`
 // does nothing more. So this one is read only as the page opens, and `check_save` follows the tabs.
-live slot = storage.slot("shelf", @first_shelf)
-live other_tabs = storage.watch("shelf", on.outside_change: check_save())
+live slot = storage.slot("shelf", Shelf(0))
+live other_tabs = storage.watch("shelf", on.outside_change: hear_change())
 
 // The newest save that this tab has read, with any moves that it couldn't save.
-var shelf = @slot.value
+var shelf = @slot.found else new_shelf()
+var clearings = 0
 
 // The saved text that this tab has dealt with. So one that can't be read is announced just once.
 var known_text = if @slot.is_unreadable { none } else { Storage.get(:local, "shelf") }
 pub var is_loss_shown = false
+
+// Whether other data left no room for this game's first save.
+var is_crowded_out = false
 
 // A nudge is saved as it's made, but a new one goes on this tab's chart only when its trial ends.
 pub live progress = if @is_new_nudge
@@ -47,10 +49,13 @@ pub var aim = Setting { timing: 5, strength: 9 }
 pub var is_mouse_later = false
 
 pub var playing = playback.left_alone(@shelf.current().cricket)
-pub var is_peeking = false
 var is_new_nudge = false
 var ticks_played = 0.0
 var last_frame: F64? = none
+
+// Whatever becomes of the save, nobody sees inside during a hunt that could still set a best.
+var is_open = false
+pub live is_peeking = @is_open and (@shelf.current().has_peeked or @shelf.current().is_won())
 
 pub live tick = Size(@ticks_played.to_int_clamped())
 pub live stage = @playing.stage_at(@tick)
@@ -69,9 +74,9 @@ task keep_time {
 
 // The windowsill follows the shelf, whether it was this tab or another that changed it.
 task bring_out_cricket {
-  restart on @current.cricket, @current.is_won()
+  restart on @current.cricket, @current.is_won(), @clearings
 
-  @is_peeking = false
+  @is_open = false
   chosen = @current.cricket
   if @current.is_won() {
     aim_at(chosen.quiet_spot())
@@ -92,15 +97,27 @@ task check_first_save {
   check_save()
 }
 
+// A game that was crowded out has no save to miss, so its only sign of a clearing is that all the
+// rest has gone.
+fn hear_change() {
+  if @is_crowded_out and Storage.keys(:local).is_empty() { start_over() }
+  check_save()
+}
+
+fn new_shelf() -> Shelf { Shelf(Random.below(1_000_000_000)) }
+
+// The player may know where the old spots are.
+fn start_over() {
+  @shelf = new_shelf()
+  @clearings += 1
+  @is_crowded_out = false
+}
+
 fn check_save() {
   stored = Storage.get(:local, "shelf")
   if stored == @known_text { return }
   @known_text = stored
-  text = stored else {
-    @shelf = @first_shelf
-    return
-  }
-
+  text = stored else return start_over()
   var newest = json.try_decode<Shelf>(text) else {
     @is_loss_shown = true
     return
@@ -120,6 +137,7 @@ fn save(make_change: pure fn(edit Shelf)) {
   make_change(edit @shelf)
   @slot.set(@shelf)
   @known_text = Storage.get(:local, "shelf")
+  @is_crowded_out = @known_text is none and not Storage.keys(:local).is_empty()
 }
 
 pub fn dismiss_loss() { @is_loss_shown = false }
@@ -176,9 +194,9 @@ pub fn wind_up() {
 }
 
 pub fn toggle_peek() {
-  @is_peeking = not @is_peeking
+  @is_open = not @is_peeking
   breed = @current.cricket.breed
-  if @is_peeking { save(it => it.peek(breed)) }
+  if @is_open { save(it => it.peek(breed)) }
 }
 
 pub fn set_lantern(is_lit: Bool) {
