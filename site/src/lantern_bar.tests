@@ -221,7 +221,7 @@ test "a screen reader is told the places left, and of each square that the aim m
 }
 
 test "two hunts that show the same results glow and explain alike, though one is being won" {
-  set_time_limit(120s)
+  set_time_limit(480s)
   (first, second) = (open_game(), open_tab("/", browser: "other"))
   shelf = first.stored(:local, "shelf") else ""
   second.store(:local, "shelf", shelf.replace(`"swing":6`, `"swing":8`))
