@@ -24,6 +24,12 @@ It's written in Stet, whose pages are experimental, and it has been tried only i
   nudges too if it has won that hunt, or has other spots.
 - **A browser has no lock on its storage.** If two tabs save within a few milliseconds, one of the
   two moves can be lost.
+- **One damaged hunt costs the whole save,** with all six bests.
+- **A mute that can't be saved says nothing.** It holds in its own tab until a reload.
+- **With the lantern out, a screen reader hears the aim only from the sliders.** The arrow keys on
+  the chart announce nothing then.
+- **The page must be at the top of its site.** In a folder, it's blank.
+- **The chart may move at a peek or a win,** on some screens.
 
 ## How to play
 
@@ -33,8 +39,7 @@ It's written in Stet, whose pages are experimental, and it has been tried only i
   square's color and its arrow both give the shift.
 - The page opens silent. The sound starts with your first nudge, or with **Turn sound on**.
 - **Mute** silences every tab, and lasts through reloads until you turn the sound on. That starts
-  the sound in just that tab, and the others start at their next nudge. If the browser can't save
-  the mute, it holds in its own tab until a reload, with no message.
+  the sound in just that tab, and the others start at their next nudge.
 - There are six crickets, and each curls its colors more tightly than the last. Once one is hushed,
   its whole chart fills in, and **Wind it up** hides its spot somewhere else.
 - **Peek inside** shows why it works, and makes the spot easy to find. That hunt then sets no best.
@@ -49,33 +54,34 @@ If a move can't be saved, a notice says so, and the game goes on in that tab. On
 next move saves the earlier ones too, after whatever other tabs have saved. A dismissed notice comes
 again if any tab saves the game and then this one fails to.
 
-Clearing the site's data begins a new game in every open tab, each time, with the spots hidden afresh
-and the cricket closed up.
+Clearing the site's data begins a new game in every open tab, each time, with the spots hidden
+afresh and the cricket closed up.
 
 If the save can't be read, a new game begins, and a notice says so until it's dismissed or the page
 is reloaded. A tab that's already open shows the same notice, but begins the new save from the hunts
 that it has. The next save keeps the old text in the browser's storage as "shelf.unread", though the
 page can't restore it.
 
-At 860 px or less, the result sits right under the chart, and the lantern, the count, the hint and
-the sliders come after it. So a phone of 390 by 800 shows the cricket, the tape, the chart, the
-color wheel, the verdict and its button without scrolling, and one of 390 by 664 shows them from one
-scroll position. Wherever the chart and the lantern's button both show, so do the lantern's words.
+At 860 px or less, with text of the usual size, the result sits right under the chart, and the
+lantern, the count, the hint and the sliders come after it. So a phone of 390 by 800 shows the
+cricket, the tape, the chart, the color wheel, the verdict and its button without scrolling, and one
+of 390 by 664 shows them from one scroll position. Wherever the chart and the lantern's button both
+show, so do the lantern's words.
 
 With the browser's text at any size up to 24 px, on any screen from 320 px wide, no word is cut off
 or leaves its tab or panel. Larger text gets the narrow layout sooner, at 1290 px for 24 px. Where a
 screen is under 20 letters wide, the tabs take two rows and the rest is stacked, so it takes more
 scrolling.
 
-In a contrast theme, dark or light, the words, the tape's wave and the aim's outline take the theme's
-colors. Words have a contrast of at least 4.5 to 1, and the wave and the outline 3 to 1. The squares
-and the two pictures of the cricket keep their own colors.
+In a contrast theme, dark or light, the words, the tape's wave and the aim's outline take the
+theme's colors. Words have a contrast of at least 4.5 to 1, and the wave and the outline 3 to 1. The
+squares and the two pictures of the cricket keep their own colors.
 
 ## Quick trials
 
-With **Quick trials** on, a win ends after four beats. A miss ends after the fewest whole beats, four
-at least, whose last chirp has its square's shift. That's four for every miss of Tin's and four
-misses in five overall, and it's never more than seven. The tempo and the moment of the nudge are the
+With **Quick trials** on, a win ends after four beats. A miss ends after the fewest whole beats,
+four at least, whose last chirp has its square's shift. Four will do for four misses in five, and
+for all of Tin's, and none takes more than seven. The tempo and the moment of the nudge are the
 same. The verdict, the color, the count, the lantern's places and a win all come at the end, as the
 square's ring fills and the tape's pen stops. After a miss the cricket and the click carry on, and
 after a win the click stops.
@@ -125,8 +131,8 @@ when it reaches that tab's chart.
 - A square's shift is the distance from the nearest click to the last chirp of eight beats, in
   either kind of trial. No two shifts get the same hue.
 - The trial that's played for a square is the one that the chart measures. Its verdict is that
-  square's result, and comes after eight beats. In a quick trial it comes after the fewest whole
-  beats, four at least, whose chirps give that result, and a quick win takes just four.
+  square's result, and comes after eight beats, or four for a quick win. A quick miss takes four to
+  eight whole beats. That it takes the fewest that will do is only tested.
 - Whenever a miss's verdict shows, the last chirp that the tape is given has its square's shift.
   Drawing that chirp in the square's color is only tested.
 - A quick trial has the same verdict and sounds as a full one, but for the clicks after a win.
@@ -138,6 +144,9 @@ when it reaches that tab's chart.
 - Winding up moves the spot and starts a fresh hunt, but never throws away one that's under way.
 - Nudging, peeking, winding up or using the lantern changes only that cricket's hunt. Lighting the
   lantern or putting it out changes no spot, nudge or best.
+- When a tab's unsaved hunt is added to the saved one for the same spot, the result has the nudges
+  of both and no others, unless the saved one is already won. An unsaved peek or lantern still costs
+  the best. That the page does add them is only tested.
 - The real spot always glows, and more misses never bring a place back.
 - The lantern gives away no more than the chart does. For the same cricket, the same misses light
   the same places, wherever the spot is.
@@ -154,7 +163,7 @@ when it reaches that tab's chart.
 uses them. So these are only tested: what's drawn and said, when a sound is really heard, that each
 click reaches the right rule, that a peek is always noted, and that a trial gets the length that was
 chosen. So is all saving, which means that no proof keeps a nudge or a best through a reload or a
-second tab. REVIEWS.md has a case where a best is lost, and one where a peek earns one.
+second tab, or hides the spots afresh at a clearing.
 
 The proofs also take the clockwork's equations as written. They don't say that a miss moves the
 rhythm by the right amount, or that it has settled by the eighth beat, which repeats from then on.
@@ -163,8 +172,9 @@ rhythm by the right amount, or that it has settled by the eighth beat, which rep
 
 - In all 230,400 trials, the rhythm has settled by the eighth beat, and each shift is within 3% of a
   beat of this oscillator's exact solution.
-- Every miss chirps again within four beats, and a quick one ends within seven. The next chirp after
-  the four is within 3 points of its shift, and from a beat and a half on they match it exactly.
+- Every miss chirps again within four beats. The next chirp after those is within 3 points of its
+  shift, and from a beat and a half on they match it exactly. Every quick miss ends at the first
+  whole beat that it may, which is the seventh at the latest.
 - The lantern searches by a table, which has the true outcome of all 230,400 trials. Its
   places, its explanations and a won hunt's review of its misses match a plain version that runs
   each trial, in 48 hunts of up to 239 misses.
@@ -189,21 +199,28 @@ rhythm by the right amount, or that it has settled by the eighth beat, which rep
 - The controls act on the cricket that's out, and each nudge is saved as it's made. A plain model
   checks that for all six crickets, in two tabs, through reloads, along with what glows, the
   review and each trial's length.
-- The lantern's words, which square they're about, and what's put in a screen reader's live regions.
-  The chart stays put under them, at eight widths from 320 to 1920 px.
-- Spots are hidden at random, and saving works.
+- The lantern's words, and what's put in a screen reader's live regions. The chart stays put under
+  them, at eight widths from 320 to 1920 px. They're about the right square through random moves of
+  the mouse and the aim, scrolls, peeks and changes of the window's size.
+- What a tab shows is saved, unless it has said that it couldn't be, and no tab undoes another's
+  save. Two tabs play at random for that, while the storage fills and empties.
+- Spots are hidden at random. No game comes back after a clearing, and no hunt can set a best while
+  its cricket is open or its lantern is lit, in two tabs that may miss the clearing.
 - A phone shows what's listed above at each stage of a trial, for every cricket. At several widths
   up to 860 px, the chart stays put, nothing overlaps, and the page says all that a wide one does.
-- The longest best fits every cricket's tab, in eleven windows from 320 to 1920 px wide, at the
-  browser's usual text size.
+- The longest best fits every cricket's tab, in eleven windows from 320 to 1920 px wide.
+- No word is split, leaves its tab or panel, or runs into another. test/large_text.mjs measures five
+  screens with text of 16, 20 and 24 px, at 17 widths from 320 to 1920 px.
+- The contrast of every word on those screens, and of the wave and the outline. test/contrast.mjs
+  measures the pixels in Chromium's emulation of a dark theme and a light one, and not in Windows.
 
 **Checked as it runs:** a save is refused, and a new game starts, unless it has one hunt for each
 breed, every setting is a whole step on the chart, and no nudge is repeated or follows the win.
 
 ## The code
 
-It's all in site/src, with each file's tests and styles beside it. The models are model.tests and
-mute.tests, and the script that listens is in test/.
+It's all in site/src, with each file's tests and styles beside it. The tests that play at random
+are model, mute, saving, clearing and mouse. The scripts in test/ drive the built page in Chromium.
 
 | Part | Files |
 |-|-|
@@ -212,6 +229,10 @@ mute.tests, and the script that listens is in test/.
 | Color, motion, sound and words, as plain functions | wheel, pose, score, words |
 | State, time and the speaker | game, pace, cues, speaker |
 | Views | app, picker, scene, toy, works, tape, chart, controls, reading, lantern_bar |
+
+The game and Quick trials are written through `storage.slot`, which keeps a damaged text and gives
+the notice of a failed save. But each follows the other tabs for itself, since a slot stops doing
+that once a save has failed.
 
 The lantern's table is a constant in forecast. A fresh build says that it's slow to work out, and
 takes about a second longer. It adds 8 KB to the download, and saves a long hunt some 14,000 trials.

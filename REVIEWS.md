@@ -1,5 +1,8 @@
 # Reviews
 
+The five bugs below have since been fixed, and so has the quick trial's tape. README.md gives the
+other questions as limits.
+
 ## 2027-01-09, at 37ea152
 
 Three bugs, each under an unusual condition. Ordinary play showed none.
