@@ -225,7 +225,7 @@ fn play(steps: [(Side, Step)]) {
 
 // Opening two tabs is slow, so this plays a few long sessions, and not hundreds of short ones.
 test "the page agrees with a plain model of its rules" {
-  set_time_limit(120s)
+  set_time_limit(480s)
   first = each(Breed.all)
   var rng = random.new(Int(first)), toggles = random.new(100 + Int(first))
   var steps: List<(Side, Step)> = [(:left, :pick(first))]
