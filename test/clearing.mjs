@@ -28,7 +28,7 @@ async function clear(game) {
 }
 
 for (const isFull of [false, true]) {
-  test(`clearing begins a new game, ${isFull ? "though none was" : "when one is"} saved`, async () => {
+  test(`clearing begins a new game, ${isFull ? "with no" : "from a"} save`, async () => {
     const game = await openGame(browser, null);
     if (isFull) await game.call(fillStorage);
     await game.nudge(0, 1);

@@ -25,9 +25,11 @@ async function openInTheme(shelf, scheme) {
 
 // Gives an expression that reads a picture of the first match, with a little of what's round it.
 async function picture(game, selector) {
-  const box = await game.evaluate(`document.querySelector("${selector}").getBoundingClientRect().toJSON()`);
+  const element = `document.querySelector("${selector}")`;
+  const box = await game.evaluate(`${element}.getBoundingClientRect().toJSON()`);
   const [x, y] = [box.x, box.y].map((edge) => Math.max(Math.floor(edge) - 2, 0));
-  const clip = { x, y, width: Math.ceil(box.width) + 4, height: Math.ceil(box.height) + 4, scale: 1 };
+  const [width, height] = [box.width, box.height].map((length) => Math.ceil(length) + 4);
+  const clip = { x, y, width, height, scale: 1 };
   const { data } = await game.ask("Page.captureScreenshot", { clip, optimizeForSpeed: true });
   return `await readPicture("${data}", ${x}, ${y})`;
 }
@@ -35,16 +37,15 @@ async function picture(game, selector) {
 const measure = (game, expression) => game.evaluate(`(async () => ${expression})()`);
 
 async function faintWords(game, selector) {
-  const words = await measure(
-    game,
-    `contrastOfWords(${await picture(game, "main")}).filter((it) => it.element.closest("${selector}"))`,
-  );
+  const all = `contrastOfWords(${await picture(game, "main")})`;
+  const words = await measure(game, `${all}.filter((it) => it.element.closest("${selector}"))`);
   assert.ok(words.length > 0);
-  return words.filter((it) => !(it.contrast >= 4.5)).map((it) => `${it.text}: ${it.contrast.toFixed(1)}`);
+  const faint = words.filter((it) => !(it.contrast >= 4.5));
+  return faint.map((it) => `${it.text}: ${it.contrast.toFixed(1)}`);
 }
 
 const setVisibility = (game, ...values) =>
-  game.call((selector, how) => (document.querySelector(selector).style.visibility = how), ...values);
+  game.call((it, how) => (document.querySelector(it).style.visibility = how), ...values);
 
 // The contrast that a line has along that share of its length. The rest may cross other lines.
 async function contrastOfLine(game, selector, share = 0.9) {
@@ -53,12 +54,14 @@ async function contrastOfLine(game, selector, share = 0.9) {
   const hidden = await picture(game, selector);
   await setVisibility(game, selector, "");
   const line = `document.querySelector("${selector}")`;
-  return measure(game, `contrastAlong(${line}, ${shown}, ${hidden})[${Math.round(200 * (1 - share))}]`);
+  const contrasts = await measure(game, `contrastAlong(${line}, ${shown}, ${hidden})`);
+  return contrasts[Math.round(contrasts.length * (1 - share))];
 }
 
 // The color of each such part of a drawing, a little way in from its left edge.
 async function colorsOf(game, drawing, part) {
-  const boxes = `[...document.querySelectorAll("${drawing} ${part}")].map((it) => it.getBoundingClientRect())`;
+  const parts = `[...document.querySelectorAll("${drawing} ${part}")]`;
+  const boxes = `${parts}.map((it) => it.getBoundingClientRect())`;
   const spot = "(colorAt) => (box) => colorAt(box.x + 0.15 * box.width, box.y + 0.5 * box.height)";
   return measure(game, `${boxes}.map((${spot})(${await picture(game, drawing)}))`);
 }
@@ -73,7 +76,8 @@ for (const scheme of ["dark", "light"]) {
     await game.nudge(7, 6);
     assert.deepEqual(await faintWords(game, "[aria-selected=true], #chart, #tape, #dial"), []);
     for (const line of [".trace", ".aim"]) assertAtLeast(3, await contrastOfLine(game, line), line);
-    assertAtLeast(await contrastOfLine(game, ".ghost", 0.1), await contrastOfLine(game, ".trace"), "the wave");
+    const dotted = await contrastOfLine(game, ".ghost", 0.1);
+    assertAtLeast(dotted, await contrastOfLine(game, ".trace"), "the wave");
     await game.close();
   });
 
@@ -97,7 +101,7 @@ for (const scheme of ["dark", "light"]) {
     }
   });
 
-  test(`the squares keep their colors in a ${scheme} theme, and the dial's moon shows`, async () => {
+  test(`the squares keep their colors in a ${scheme} theme, and the moon shows`, async () => {
     const charts = [];
     for (const theme of [null, scheme]) {
       const game = await openInTheme(savedGame(() => wonIn(1)), theme);

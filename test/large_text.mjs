@@ -17,7 +17,8 @@ for (const size of [20, 24]) {
     await game.nudge(7, 6);
     assert.equal(await game.text("#verdict"), "13% behind");
     assert.equal(await game.text("[role=tab]:last-child small"), "Best: 12 nudges");
-    assert.equal(await game.call(() => getComputedStyle(document.documentElement).fontSize), `${size}px`);
+    const rootSize = await game.call(() => getComputedStyle(document.documentElement).fontSize);
+    assert.equal(rootSize, `${size}px`);
     for (const width of [320, 390, 861, 900, 1280]) {
       await game.resize(width, 800);
       const tooFull = await game.call(() =>
@@ -45,22 +46,23 @@ function misplacedWords() {
     Math.max(frame.top - box.top, box.bottom - frame.bottom) <= 0.5;
 
   const words = drawnWords();
-  const solids = [...document.querySelectorAll("button, input, .token, #chart, #dial, #tape")].map(
-    (solid) => [solid, solid.getBoundingClientRect()],
-  );
+  const solids = [...document.querySelectorAll("button, input, .token, #chart, #dial, #tape")];
+  const rooms = solids.map((solid) => [solid, solid.getBoundingClientRect()]);
   words.forEach(({ text, element, boxes }, i) => {
     const [box] = boxes;
     if (boxes.length > 1) faults.push(`"${text}" is split between lines`);
     for (let frame = element; frame !== document.body; frame = frame.parentElement) {
-      if (frame.matches("button, .panel, .alert, svg, main") && !holds(frame.getBoundingClientRect(), box)) {
+      if (!frame.matches("button, .panel, .alert, svg, main")) continue;
+      if (!holds(frame.getBoundingClientRect(), box)) {
         faults.push(`"${text}" leaves its ${frame.localName}`);
       }
     }
     for (const other of words.slice(0, i)) {
       if (overlap(box, other.boxes[0])) faults.push(`"${text}" runs into "${other.text}"`);
     }
-    for (const [solid, room] of solids) {
-      if (!solid.contains(element) && overlap(box, room)) faults.push(`"${text}" runs into a ${solid.localName}`);
+    for (const [solid, room] of rooms) {
+      if (solid.contains(element)) continue;
+      if (overlap(box, room)) faults.push(`"${text}" runs into a ${solid.localName}`);
     }
   });
   return faults;

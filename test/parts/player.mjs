@@ -29,7 +29,8 @@ const stopClock = `{
 // `shelf` is the saved text, or null for a first visit.
 export async function openGame(browser, shelf, device) {
   const save = shelf === null ? "" : `localStorage.setItem("shelf", ${JSON.stringify(shelf)});`;
-  const page = await browser.open(`localStorage.clear(); ${save}${stopClock}${wordsSource}`, device);
+  const setUp = `localStorage.clear(); ${save}${stopClock}${wordsSource}`;
+  const page = await browser.open(setUp, device);
 
   // Calls a function in the page, and then waits for what it changed to be drawn.
   async function call(steps, ...values) {
