@@ -32,6 +32,22 @@ for (const size of [20, 24]) {
   });
 }
 
+for (const [size, widest] of [[12, 860], [16, 860], [20, 1075], [24, 1290]]) {
+  test(`the result is under the chart up to ${widest} px, with text of ${size} px`, async () => {
+    const game = await openGame(browser, savedGame(), textSize(size));
+    for (const [width, expected] of [[widest, "under"], [widest + 1, "beside"]]) {
+      await game.resize(width, 800);
+      const place = await game.call(() => {
+        const box = (selector) => document.querySelector(selector).getBoundingClientRect();
+        if (box(".result").right <= box("#chart").left) return "beside";
+        return box(".result").top >= box("#chart").bottom ? "under" : "elsewhere";
+      });
+      assert.deepEqual({ width, place }, { width, place: expected });
+    }
+    await game.close();
+  });
+}
+
 // This runs in the page.
 function misplacedWords() {
   const faults = [];

@@ -2,7 +2,9 @@
 import random
 import test_tabs { BrowserTab, css, open_tab, wait }
 import ./cricket { Cricket }
-import ./player { Earplugs, open_game, saved_shelf, start_nudge, text_of, try_nudge }
+import ./player {
+  Earplugs, choose, is_warned, open_game, saved_shelf, start_nudge, text_of, try_nudge,
+}
 import ./speaker { Speaker }
 
 with test_tabs, Speaker = Earplugs {}
@@ -26,6 +28,41 @@ test "each clearing on a first visit hides the spots afresh, and closes the cric
     expect tab.count(css("#works, .glow")) > 0
     clear(tab)
     expect text_of(tab, "#count") == "0 nudges" and tab.count(css("#works, .glow")) == 0
+    expect text_of(tab, "#verdict") == "Chirp. Chirp. Chirp."
+  }
+}
+
+test "a clearing in mid-trial ends the trial, and forgets the pick, Quick trials and Mute" {
+  tab = open_game()
+  choose(tab, "Jade")
+  for label in ["Quick trials", "Mute"] { tab.click(label) }
+  start_nudge(tab, 5, 9)
+  wait(1500ms)
+  expect text_of(tab, "#verdict") == "Listen…"
+  clear(tab)
+  expect not tab.is_checked("Quick trials")
+  expect tab.is_visible("Mute") and tab.is_visible("Turn sound on")
+  for pause in [0s, 7s] {
+    wait(pause)
+    expect text_of(tab, "[aria-selected=true]") == "Tin Chirping"
+    expect text_of(tab, "#verdict") == "Chirp. Chirp. Chirp."
+    expect text_of(tab, "#count") == "0 nudges"
+    expect tab.count(css(".tile, .alert")) == 0 and not is_warned(tab)
+  }
+}
+
+// That's one clearing in 160, so this goes on clearing until it has seen one.
+test "a clearing ends the trial, even if the cricket's new spot happens to be its old one" {
+  set_time_limit(120s)
+  tab = open_tab("/")
+  tab.set_frame_rate(1)
+  var last_tin: Cricket? = none
+  loop {
+    tab.click("Nudge")
+    tin = crickets(tab)[0]
+    if last_tin == tin { break }
+    last_tin = tin
+    clear(tab)
     expect text_of(tab, "#verdict") == "Chirp. Chirp. Chirp."
   }
 }

@@ -1,6 +1,6 @@
 // What becomes of a move when the browser's storage is full, and once there's room again.
 import json
-import test_tabs { BrowserTab, open_tab, wait }
+import test_tabs { BrowserTab, css, open_tab, wait }
 import ./beat { Setting }
 import ./player {
   Earplugs, choose, is_warned, open_game, saved_shelf, start_nudge, text_of, tile, try_nudge,
@@ -110,4 +110,35 @@ test "a first visit's game is saved once other data has made room for it" {
   try_nudge(tab, 2, 1)
   tab.reload()
   expect text_of(tab, "#count") == "2 nudges"
+}
+
+test "a winding up that wasn't saved gives way to another tab's save, and the win is back" {
+  (tab, other) = (open_game(), open_tab("/"))
+  try_nudge(tab, 12, 6)
+  tab.set_storage_full(true)
+  tab.click("Wind it up")
+  expect text_of(tab, "#count") == "0 nudges" and is_warned(tab)
+  tab.set_storage_full(false)
+  choose(other, "Copper")
+  expect text_of(tab, "[aria-selected=true]") == "Copper Chirping"
+  choose(tab, "Tin")
+  expect text_of(tab, "#verdict") == "Quiet, at last." and text_of(tab, "#count") == "1 nudge"
+  expect text_of(tab, "[aria-selected=true]") == "Tin Best: 1 nudge"
+  expect text_of(tab, ".controls b") == "60% | 6"
+}
+
+test "another tab's save puts out a lantern that wasn't saved, but its use still counts" {
+  (tab, other) = (open_game(), open_tab("/"))
+  tab.set_storage_full(true)
+  tab.click("Light the lantern")
+  tab.set_storage_full(false)
+  try_nudge(other, 7, 6)
+  expect text_of(other, "#count") == "1 nudge"
+  expect text_of(tab, "#count") == "1 nudge and the lantern"
+  expect tab.is_visible("Light the lantern") and tab.count(css(".glow")) == 0
+  try_nudge(tab, 12, 6)
+  for either in [tab, other] {
+    expect text_of(either, "#count") == "2 nudges and the lantern"
+    expect text_of(either, "[aria-selected=true]") == "Tin Hushed"
+  }
 }

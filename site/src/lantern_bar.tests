@@ -1,8 +1,8 @@
 import test_tabs { BrowserTab, css, open_tab, role, wait }
 import ./beat { all_settings }
 import ./player {
-  Earplugs, aim, choose, glow, middle_of, open_game, open_long_hunt, start_nudge, text_of, tile,
-  try_nudge,
+  Earplugs, aim, choose, glow, middle_of, open_game, open_long_hunt, start_nudge, tap_square,
+  text_of, tile, try_nudge,
 }
 import ./speaker { Speaker }
 
@@ -202,6 +202,32 @@ test "the mouse or the aim is explained, whichever moved last" {
   expect text_of(tab, "#finding") == not_here
   if each(true, false) { tab.hover(css("h1")) } else { point_at_square(tab, -1, 6) }
   expect text_of(tab, "#finding") == could_be
+}
+
+test "a finger moves the aim, and never counts as the mouse" {
+  tab = open_game()
+  try_nudge(tab, 7, 6)
+  tab.click("Light the lantern")
+  point_at_square(tab, 4, 6)
+  expect text_of(tab, "#finding") == not_here
+  tap_square(tab, 12, 11)
+  expect text_of(tab, "#finding") == near_edge
+  tab.finger_down(css("header"), 20.0, 20.0)
+  tab.finger_move(css("header"), 200.0, 20.0)
+  tab.finger_up()
+  expect text_of(tab, "#finding") == near_edge
+  (x, y) = middle_of(4, 6)
+  tab.point_at(css("#chart"), x + 2.0, y)
+  expect text_of(tab, "#finding") == not_here
+}
+
+test "an arrow key counts as a move of the aim, even at the chart's edge" {
+  tab = open_after_two_misses()
+  aim(tab, 12, 12)
+  point_at_square(tab, 4, 6)
+  expect text_of(tab, "#finding") == not_here
+  tab.press_in(css("#chart"), "up")
+  expect text_of(tab, "#finding") == near_edge and text_of(tab, ".controls b") == "60% | 12"
 }
 
 test "a screen reader is told the places left, and of each square that the aim moves to" {

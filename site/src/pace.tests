@@ -1,7 +1,8 @@
 // Quick trials, as the page plays them.
 import test_tabs { BrowserTab, css, open_tab, wait }
 import ./player {
-  Earplugs, aim, choose, open_game, open_long_hunt, start_nudge, text_of, tile, times_of, try_nudge,
+  Earplugs, aim, choose, is_warned, middle_of, open_game, open_long_hunt, start_nudge, text_of,
+  tile, times_of, try_nudge,
 }
 import ./speaker { Speaker }
 
@@ -198,6 +199,42 @@ test "a choice that can't be read is off, and costs no game" {
   tab.click("Quick trials")
   tab.reload()
   expect tab.is_checked("Quick trials")
+}
+
+test "an open tab keeps its choice when the saved one is damaged, until it's reloaded" {
+  tab = open_quick_game()
+  tab.store(:local, "quick-trials", "damaged")
+  expect tab.is_checked("Quick trials")
+  try_nudge(tab, 7, 6)
+  expect text_of(tab, "#verdict") == "13% behind" and pen(tab) == "276"
+  tab.reload()
+  wait(1s)
+  expect not tab.is_checked("Quick trials") and text_of(tab, "#count") == "1 nudge"
+  expect not tab.is_visible(css(".alert")) and not is_warned(tab)
+}
+
+test "a quick win's tape has four beats only in its own tab, and until the cricket is put away" {
+  (tab, other) = (open_quick_game(), open_tab("/"))
+  try_nudge(tab, 12, 6)
+  expect pen(tab) == "276" and pen(other) == "496"
+  for breed in ["Copper", "Tin"] { choose(tab, breed) }
+  expect text_of(tab, "#verdict") == "Quiet, at last."
+  expect pen(tab) == "496" and tab.is_checked("Quick trials")
+}
+
+test "a click that cuts a quick win short leaves that win's tape" {
+  tab = open_quick_game()
+  for (timing, strength, pause) in [(12, 6, 500ms), (3, 3, 0s)] {
+    (x, y) = middle_of(timing, strength)
+    tab.point_at(css("#chart"), x, y)
+    tab.pointer_down()
+    tab.pointer_up()
+    wait(pause)
+  }
+
+  expect text_of(tab, "#verdict") == "Quiet, at last." and text_of(tab, "#count") == "1 nudge"
+  expect text_of(tab, "[aria-selected=true]") == "Tin Best: 1 nudge"
+  expect text_of(tab, ".controls b") == "60% | 6" and pen(tab) == "276"
 }
 
 // Puts a cricket's spot somewhere else, and brings that cricket out.
