@@ -5,9 +5,9 @@ import ./controls { Controls }
 import ./cues
 import ./game
 import ./lantern_bar { LanternBar }
-import ./pace
 import ./picker { Picker }
 import ./reading { Reading }
+import ./saving
 import ./scene { Scene }
 import ./speaker { Speaker, WebAudio }
 import ./tape { Tape }
@@ -21,7 +21,7 @@ claim never uses Speaker.play except [cues.send]
 
 // Apart from Mute and Quick trials, which have keys of their own, every write goes by the function
 // that first checks for an unreadable save.
-claim never uses Storage.set except [game.save, cues.mute, cues.turn_on, pace.set_quick]
+claim never uses Storage.set except [saving.change_shelf, cues.mute, cues.turn_on, saving.set_quick]
 
 view Page() {
   <main class="dark" tabindex="-1" on.pointermove={if not event.touch { game.note_mouse_move() }}>
@@ -32,7 +32,7 @@ view Page() {
       </hgroup>
       <SoundButtons/>
     </header>
-    if game.is_loss_shown { <LostSave/> }
+    if saving.is_unreadable_notice_shown { <UnreadableNotice/> }
     <Picker/>
     <tabs.Panel id="crickets" class="bench">
       <Windowsill/>
@@ -62,10 +62,10 @@ view SoundButtons() {
   </div>
 }
 
-view LostSave() {
-  <div id="lost-save" class="alert warning" on.mount={Window.scroll_into_view("lost-save")}>
+view UnreadableNotice() {
+  <div id="unreadable" class="alert warning" on.mount={Window.scroll_into_view("unreadable")}>
     <p role="alert">"Your saved game couldn't be read, so a new one has begun."</p>
-    <button class="small" on.click={game.dismiss_loss()}>"Dismiss"</button>
+    <button class="small" on.click={saving.dismiss_unreadable_notice()}>"Dismiss"</button>
   </div>
 }
 

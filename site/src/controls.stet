@@ -2,7 +2,7 @@
 // quick trials.
 import ./beat { Setting, strengths, timings }
 import ./game
-import ./pace
+import ./saving
 
 pub view Controls() {
   <div class="controls">
@@ -30,7 +30,7 @@ pub view Controls() {
       />
     </label>
     <label class="quick">
-      <input type="checkbox" checked={pace.is_quick} on.change={pace.set_quick(checked)}/>
+      <input type="checkbox" checked={saving.is_quick} on.change={saving.set_quick(checked)}/>
       "Quick trials"
     </label>
     <button class="primary" on.click={game.nudge()}>"Nudge"</button>
