@@ -6,6 +6,7 @@ import ./cues
 import ./game
 import ./lantern_bar { LanternBar }
 import ./picker { Picker }
+import ./pointing
 import ./reading { Reading }
 import ./saving
 import ./scene { Scene }
@@ -24,7 +25,7 @@ claim never uses Speaker.play except [cues.send]
 claim never uses Storage.set except [saving.change_shelf, cues.mute, cues.turn_on, saving.set_quick]
 
 view Page() {
-  <main class="dark" tabindex="-1" on.pointermove={if not event.touch { game.note_mouse_move() }}>
+  <main class="dark" tabindex="-1" on.pointermove={pointing.move_on_page(event)}>
     <header>
       <hgroup>
         <h1>"Hush the Clockwork Cricket"</h1>

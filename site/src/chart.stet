@@ -1,63 +1,19 @@
 // The chart of timing against strength, which is also where the player aims.
-import page { Rect }
-import ./beat { Setting, Strength, Timing, all_settings, strengths, ticks_per_timing, timings }
+import ./beat { Setting, all_settings, strengths, ticks_per_timing, timings }
 import ./game
+import ./grid { bottom, column_x, height, left, placement, right, row_y, square_at, top, width }
 import ./hunt { Mark }
+import ./pointing
 import ./wheel
 import ./words
-
-const square = 32
-const left = 52
-const top = 6
-const right = left + timings * square
-const bottom = top + strengths * square
-const width = right + 8
-const height = bottom + 48
-
-fn column_x(timing: Int) -> Int { left + timing * square + square / 2 }
-
-fn row_y(strength: Int) -> Int { bottom - strength * square + square / 2 }
-
-fn placement(setting: Setting) -> Text {
-  "translate({column_x(setting.timing)} {row_y(setting.strength)})"
-}
-
-// The point is in pixels from the chart's top left corner.
-fn square_at(x: F64, y: F64, drawn_width: F64) -> Setting? {
-  scale = F64(width) / drawn_width
-  column = try ((x * scale - F64(left)) / F64(square)).floor().to_int()
-  row = try ((F64(bottom) - y * scale) / F64(square)).ceil().to_int()
-  Setting { timing: try Timing.of(column), strength: try Strength.of(row) }
-}
-
-// A scroll or a change of layout can move the chart under a resting mouse. So these are kept apart,
-// each as a place in the window, and the square is worked out from both.
-var mouse: (F64, F64)? = none
-var box: Rect? = none
-
-pub live hovered: Setting? = if @mouse is some((x, y)) and @box is some(box) {
-  square_at(x - box.x, y - box.y, box.width)
-} else {
-  none
-}
-
-task follow_box {
-  run while @mouse is not none
-
-  await page.watch_rect("#chart", moved => @box = moved)
-}
-
-fn follow_mouse(event: PointerEvent) {
-  if not event.touch { @mouse = (event.client_x, event.client_y) }
-}
 
 fn steer(event: KeyEvent) {
   if event.alt or event.ctrl or event.meta { return }
   match event.key {
-    "ArrowLeft" => game.aim_at(game.aim.moved(later: -1))
-    "ArrowRight" => game.aim_at(game.aim.moved(later: 1))
-    "ArrowUp" => game.aim_at(game.aim.moved(harder: 1))
-    "ArrowDown" => game.aim_at(game.aim.moved(harder: -1))
+    "ArrowLeft" => pointing.aim_at(pointing.aim.moved(later: -1))
+    "ArrowRight" => pointing.aim_at(pointing.aim.moved(later: 1))
+    "ArrowUp" => pointing.aim_at(pointing.aim.moved(harder: 1))
+    "ArrowDown" => pointing.aim_at(pointing.aim.moved(harder: -1))
     "Enter" | " " => if not event.repeat { game.nudge() }
     else => return
   }
@@ -71,8 +27,8 @@ pub view Chart() {
   // A finger is wider than a square on a phone, so its first tap only aims.
   fn pick(event: PointerEvent) {
     setting = square_at(event.x, event.y, event.width) else return
-    is_sure = not @is_finger or setting == game.aim
-    game.aim_at(setting)
+    is_sure = not @is_finger or setting == pointing.aim
+    pointing.aim_at(setting)
     if is_sure { game.nudge() }
   }
 
@@ -85,9 +41,9 @@ pub view Chart() {
     aria-label="Chart of timing against strength. The arrow keys aim, and Enter nudges."
     tabindex="0"
     on.pointerdown={@is_finger = event.touch}
-    on.pointerover={follow_mouse(event)}
-    on.pointermove={follow_mouse(event)}
-    on.pointerleave={if not event.touch { @mouse = none }}
+    on.pointerover={pointing.hover_chart(event)}
+    on.pointermove={pointing.hover_chart(event)}
+    on.pointerleave={pointing.leave_chart(event)}
     on.click={pick(event)}
     on.keydown={steer(event)}
   >
@@ -114,7 +70,7 @@ pub view Chart() {
 }
 
 view Outline(...rect) {
-  <rect transform={placement(game.aim)} x="-18" y="-18" width="36" height="36" rx="9" .../>
+  <rect transform={placement(pointing.aim)} x="-18" y="-18" width="36" height="36" rx="9" .../>
 }
 
 // A result is a flat square of color with an arrow, so a glow is a round, pale light.

@@ -2,31 +2,32 @@
 // quick trials.
 import ./beat { Setting, strengths, timings }
 import ./game
+import ./pointing
 import ./saving
 
 pub view Controls() {
   <div class="controls">
     <label>
-      <span>"Timing " <b>"{game.aim.percent()}%"</b></span>
+      <span>"Timing " <b>"{pointing.aim.percent()}%"</b></span>
       <input
         type="range"
         aria-label="Timing"
-        aria-valuetext="{game.aim.percent()}%"
+        aria-valuetext="{pointing.aim.percent()}%"
         min="0"
         max={timings - 1}
-        value={game.aim.timing}
-        on.input={game.aim_at(Setting { ..game.aim, timing: value })}
+        value={pointing.aim.timing}
+        on.input={pointing.aim_at(Setting { ..pointing.aim, timing: value })}
       />
     </label>
     <label>
-      <span>"Strength " <b>{game.aim.strength}</b></span>
+      <span>"Strength " <b>{pointing.aim.strength}</b></span>
       <input
         type="range"
         aria-label="Strength"
         min="1"
         max={strengths}
-        value={game.aim.strength}
-        on.input={game.aim_at(Setting { ..game.aim, strength: value })}
+        value={pointing.aim.strength}
+        on.input={pointing.aim_at(Setting { ..pointing.aim, strength: value })}
       />
     </label>
     <label class="quick">

@@ -4,6 +4,7 @@ import ./cricket { Breed, hiding_places }
 import ./cues
 import ./lantern { Finding }
 import ./playback { Length, Playback }
+import ./pointing
 import ./saving
 import ./trial { trial_ticks }
 
@@ -23,11 +24,6 @@ pub live is_lit = @current.is_lit and not @current.is_won()
 live misses = @current.misses()
 pub live glowing = if @is_lit { lantern.places_left(@current.cricket.breed, @misses) } else { [] }
 pub live review = lantern.review(@current.cricket.breed, @misses)
-
-pub var aim = Setting { timing: 5, strength: 9 }
-
-// Whether the mouse has moved since the aim did, anywhere on the page.
-pub var is_mouse_later = false
 
 pub var playing = playback.left_alone(saving.shelf.current().cricket)
 var is_new_nudge = false
@@ -62,12 +58,12 @@ task bring_out_cricket {
   @is_open = false
   chosen = @current.cricket
   if @current.is_won() {
-    aim_at(chosen.quiet_spot())
+    pointing.aim_at(chosen.quiet_spot())
 
     // If it's this tab's trial that has just won, the tape stays as that trial left it.
-    is_own_win = @playing.cricket == chosen and @playing.setting == @aim
+    is_own_win = @playing.cricket == chosen and @playing.setting == pointing.aim
     length = if is_own_win { @playing.length } else { :full }
-    play(playback.nudged(chosen, @aim, length), from: trial_ticks)
+    play(playback.nudged(chosen, pointing.aim, length), from: trial_ticks)
   } else {
     play(playback.left_alone(chosen))
   }
@@ -85,13 +81,6 @@ fn jump_to(tick: Size) {
   cues.jump_to(tick)
 }
 
-pub fn aim_at(setting: Setting) {
-  @aim = setting
-  @is_mouse_later = false
-}
-
-pub fn note_mouse_move() { @is_mouse_later = true }
-
 pub fn examine(square: Setting) -> Finding {
   lantern.examine(@current.cricket.breed, @misses, square)
 }
@@ -107,7 +96,7 @@ pub fn nudge() {
   was_won = @current.is_won()
   skip_to_result()
   if @current.is_won() and not was_won { return }
-  (nudged, setting) = (@current.cricket, @aim)
+  (nudged, setting) = (@current.cricket, pointing.aim)
   @is_new_nudge = not @current.tried.has(setting)
   play(playback.nudged(nudged, setting, next_length()))
   saving.change_shelf(it => it.note(nudged, setting))

@@ -1,11 +1,9 @@
 // The lantern's button, and what it has to say. A won hunt has its review here instead.
-import ./chart
 import ./game
+import ./pointing
 import ./words
 
 pub view LanternBar() {
-  live explained = if game.is_mouse_later { chart.hovered else game.aim } else { game.aim }
-
   <div class="lantern" tabindex="-1">
     if not game.current.is_won() {
       <button on.click={game.set_lantern(not game.is_lit)}>
@@ -21,7 +19,7 @@ pub view LanternBar() {
         }
       </p>
       if game.is_lit {
-        <p id="finding">{words.of_finding(game.examine(@explained))}</p>
+        <p id="finding">{words.of_finding(game.examine(pointing.explained))}</p>
       } else if not game.current.is_won() {
         <p class="muted">"The lantern shows where the spot can still be."</p>
         if not game.current.has_used_lantern {
@@ -33,7 +31,7 @@ pub view LanternBar() {
     // This names the square, so that it's read out even if the last one had the same explanation.
     <p id="spoken" class="sr-only" role="status">
       if game.is_lit {
-        "{words.of_setting(game.aim)}: {words.of_finding(game.examine(game.aim))}"
+        "{words.of_setting(pointing.aim)}: {words.of_finding(game.examine(pointing.aim))}"
       }
     </p>
   </div>

@@ -2,6 +2,7 @@
 import ./beat { ticks_per_beat }
 import ./game
 import ./outcome { shift_of }
+import ./pointing
 import ./trial { Recording, trial_beats, trial_ticks }
 import ./wheel
 
@@ -25,7 +26,7 @@ fn wave(recording: Recording) -> Text {
 pub view Tape() {
   live end = game.playing.end_tick()
   live pen = if game.stage == :idle { @end } else { min(game.tick, @end) }
-  live nudge_tick = game.playing.nudge_tick() else trial.nudge_tick(game.aim)
+  live nudge_tick = game.playing.nudge_tick() else trial.nudge_tick(pointing.aim)
   live ghost = wave(trial.undisturbed())
   live trace = wave(game.playing.recording)
   live chirps = game.playing.taped_chirps(@pen)
