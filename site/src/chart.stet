@@ -4,6 +4,7 @@ import ./game
 import ./grid { bottom, column_x, height, left, placement, right, row_y, square_at, top, width }
 import ./hunt { Mark }
 import ./pointing
+import ./timeline
 import ./wheel
 import ./words
 
@@ -61,7 +62,7 @@ pub view Chart() {
     }
     <Glows/>
     for mark in game.marks { <Tile mark={mark}/> }
-    if game.stage.is_under_way() and game.playing.setting is some(setting) {
+    if timeline.stage.is_under_way() and timeline.playing.setting is some(setting) {
       <Countdown setting={setting}/>
     }
     <Outline class="halo"/>
@@ -94,8 +95,8 @@ view Countdown(setting: Setting) {
     class="countdown"
     r="8"
     transform="{placement(setting)} rotate(-90)"
-    pathLength={game.playing.end_tick()}
-    stroke-dasharray="{game.tick} {game.playing.end_tick()}"
+    pathLength={timeline.playing.end_tick()}
+    stroke-dasharray="{timeline.tick} {timeline.playing.end_tick()}"
   />
 }
 

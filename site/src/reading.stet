@@ -2,6 +2,7 @@
 import ./beat { ticks_per_beat }
 import ./game
 import ./outcome { half_beat }
+import ./timeline
 import ./wheel
 import ./words
 
@@ -10,11 +11,13 @@ pub view Reading() {
     <Dial/>
     <div class="words" tabindex="-1">
       <div role="status">
-        <h2 id="verdict">{words.headline(game.stage)}</h2>
-        <p id="detail" class="muted">{words.detail(game.stage, game.playing.cricket.breed)}</p>
+        <h2 id="verdict">{words.headline(timeline.stage)}</h2>
+        <p id="detail" class="muted">
+          {words.detail(timeline.stage, timeline.playing.cricket.breed)}
+        </p>
       </div>
-      if game.stage.is_under_way() {
-        <button class="small" on.click={game.skip_to_result()}>"Skip to the result"</button>
+      if timeline.stage.is_under_way() {
+        <button class="small" on.click={timeline.skip_to_result()}>"Skip to the result"</button>
       } else if game.current.is_won() and game.progress.still_chirping() is some(next) {
         <button class="small" on.click={game.choose(next)}>"Next cricket"</button>
       }
@@ -40,7 +43,7 @@ view Dial() {
     <text y="-55">"in step"</text>
     <text x="-71" y="4">"ahead"</text>
     <text x="72" y="4">"behind"</text>
-    match game.stage {
+    match timeline.stage {
       :over(:shifted(shift)) => {
         <circle class="swatch" r="25" fill="{wheel.color(shift)}"/>
         <path
@@ -54,7 +57,7 @@ view Dial() {
         class="light"
         cy="-22"
         r="3.5"
-        transform="rotate({game.tick % ticks_per_beat * 360 / ticks_per_beat})"
+        transform="rotate({timeline.tick % ticks_per_beat * 360 / ticks_per_beat})"
       />
     }
   </svg>

@@ -1,13 +1,13 @@
 // The windowsill at night, with the mallet, the cricket and the metronome.
-import ./game
 import ./pose
+import ./timeline
 import ./toy { Toy }
 
 const rooftops = "M0 262V196l34 -26l34 26v14h22v-26h10v-14h9v14h48v34h40v-20l36 -28l36 28v22h44v-36l28 -22l28 22v22h18v-54l20 -44l20 44v26h24v-14h9v14h50V262Z"
 
 pub view Scene() {
-  live is_hushed = game.stage == :over(:quiet)
-  live breed = game.playing.cricket.breed
+  live is_hushed = timeline.stage == :over(:quiet)
+  live breed = timeline.playing.cricket.breed
   live doing = if @is_hushed { "asleep" } else { "chirping" }
 
   <svg
@@ -22,10 +22,10 @@ pub view Scene() {
     <Night/>
     <rect class="sill" y="256" width="510" height="44"/>
     <rect class="ledge" y="290" width="510" height="10"/>
-    <Mallet angle={pose.of_mallet(game.playing, game.tick)}/>
-    <Metronome angle={pose.of_metronome(game.playing, game.tick)}/>
+    <Mallet angle={pose.of_mallet(timeline.playing, timeline.tick)}/>
+    <Metronome angle={pose.of_metronome(timeline.playing, timeline.tick)}/>
     <g transform="translate(226 274)">
-      <Toy pose={pose.of_cricket(game.playing, game.tick)} is_asleep={@is_hushed}/>
+      <Toy pose={pose.of_cricket(timeline.playing, timeline.tick)} is_asleep={@is_hushed}/>
     </g>
     if @is_hushed { <Fireflies/> }
   </svg>

@@ -1,8 +1,8 @@
 // A paper tape of the trial: the swing as a wave, the clicks as lines and the chirps as dots.
 import ./beat { ticks_per_beat }
-import ./game
 import ./outcome { shift_of }
 import ./pointing
+import ./timeline
 import ./trial { Recording, trial_beats, trial_ticks }
 import ./wheel
 
@@ -24,12 +24,12 @@ fn wave(recording: Recording) -> Text {
 }
 
 pub view Tape() {
-  live end = game.playing.end_tick()
-  live pen = if game.stage == :idle { @end } else { min(game.tick, @end) }
-  live nudge_tick = game.playing.nudge_tick() else trial.nudge_tick(pointing.aim)
+  live end = timeline.playing.end_tick()
+  live pen = if timeline.stage == :idle { @end } else { min(timeline.tick, @end) }
+  live nudge_tick = timeline.playing.nudge_tick() else trial.nudge_tick(pointing.aim)
   live ghost = wave(trial.undisturbed())
-  live trace = wave(game.playing.recording)
-  live chirps = game.playing.taped_chirps(@pen)
+  live trace = wave(timeline.playing.recording)
+  live chirps = timeline.playing.taped_chirps(@pen)
 
   <svg
     id="tape"

@@ -1,7 +1,7 @@
 // A look inside the cricket, which shows the movement as a dot that circles a ring.
-import ./game
 import ./movement { Movement, settled_at }
 import ./playback { Playback }
+import ./timeline
 import ./trial { trial_ticks }
 
 // The picture shrinks to fit a nudge that throws the dot a long way.
@@ -24,7 +24,7 @@ fn trail(playback: Playback, from: Size, to: Size) -> Text {
 
 pub view Works() {
   <div class="works">
-    <Orbit playback={game.playing} tick={game.tick}/>
+    <Orbit playback={timeline.playing} tick={timeline.tick}/>
     <div class="lesson">
       <p>"The " <b class="swing">"swing"</b> " circles this ring, and chirps at the top."</p>
       <p>
