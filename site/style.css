@@ -2,7 +2,24 @@
 
 @palette { color: #f0c069; gray: cool }
 
-/* It's always night here, whatever the device prefers. */
+/* The layouts. A sheet's plain rules are for the wide one, where the result is beside the chart.
+   Each of these adds to the ones above it:
+
+     Snug      up to 1080px or 67.5em    Quick trials goes under the sliders.
+     Narrow    up to 860px or 53.75em    There's one column, with the result under the chart.
+     Phone     up to 560px or 35em       The sliders have a row to themselves.
+     Stacked   under 20em                What's still side by side is stacked.
+
+   A width comes twice so that the larger wins. The two are equal for text of 16px. The one in em
+   makes room for larger text, and the one in px keeps room for the drawings when it's smaller.
+   Stacked needs only em, since it takes large text to leave a screen that few letters wide.
+
+   A media query can't use a variable, and the tests' simulated browser can't read max() in one. So
+   the sheets in src repeat these numbers, each time under the layout's name. To move a width,
+   search them for that name, and change test/large_text.mjs and src/layout.tests too. */
+
+/* On a screen it's always night, whatever the device prefers. The light colors are for paper, where
+   Stet's look turns the page light and its words dark. The build checks their contrast too. */
 :root {
   color-scheme: dark;
   --background: light-dark(white, #0c1122);

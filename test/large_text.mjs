@@ -84,7 +84,7 @@ function misplacedWords() {
   return faults;
 }
 
-// The layout changes at these widths, in letters, so each is tried from both sides.
+// The layouts in site/style.css change at these widths, in em, so each is tried from both sides.
 const breaks = [20, 35, 53.75, 67.5];
 
 for (const size of [16, 20, 24]) {

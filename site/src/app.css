@@ -29,8 +29,7 @@ footer { max-width: 44rem; margin-inline: auto; font-size: 0.8rem; text-align: c
 /* A long count takes two lines within the row, so that it doesn't push the chart down. */
 #count { flex: 1; line-height: 1.1; text-align: end; }
 
-/* Larger text needs more room, so here and in the other sheets, a width in pixels is also given in
-   letters. */
+/* Narrow layout. site/style.css explains the layouts and their widths. */
 @media (max-width: 860px), (max-width: 53.75em) {
   main { max-width: 40rem; gap: 0.4rem; padding: 0.4rem 0.6rem 1rem; }
 
@@ -52,7 +51,7 @@ footer { max-width: 44rem; margin-inline: auto; font-size: 0.8rem; text-align: c
   .search :global(.controls) { grid-row: 5; }
 }
 
-/* Only large text leaves a screen this few letters wide. What's side by side is then stacked. */
+/* Stacked layout */
 @media (width < 20em) {
   main { padding-inline: 0.3rem; }
   header { grid-template-columns: minmax(0, 1fr); gap: 0.3rem; }

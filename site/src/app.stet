@@ -24,7 +24,10 @@ claim never uses Speaker.play except [cues.send]
 // that first checks for an unreadable save.
 claim never uses Storage.set except [saving.change_shelf, cues.mute, cues.turn_on, saving.set_quick]
 
+// When a focused button goes, the nearest element round it with a tabindex takes the focus, so the
+// keyboard and a screen reader keep their place. The Tab key passes over a tabindex of -1.
 view Page() {
+  // The tabindex lets this take the focus from "Dismiss" as it goes.
   <main class="dark" tabindex="-1" on.pointermove={pointing.move_on_page(event)}>
     <header>
       <hgroup>
@@ -87,6 +90,7 @@ view Windowsill() {
 
 view Search() {
   <section class="panel search" aria-label="The chart">
+    // The tabindex lets this take the focus from "Wind it up" as it goes.
     <div class="heading" tabindex="-1">
       <div class="row">
         <h2>

@@ -26,7 +26,11 @@ stop { stop-color: var(--lamplight); }
 @keyframes appear { from { scale: 0; } }
 
 @media (hover: hover) { .blank:hover { fill: #3a4875; } }
+
+/* Phone layout, by px alone. The labels shrink with the drawing and ignore the browser's text size,
+   so only the real width tells when they need to be larger. */
 @media (max-width: 560px) { text { font-size: 20px; } }
+
 @media (prefers-reduced-motion: reduce) { .face { animation: none; } }
 
 /* No one color shows against both the squares and a theme's background, so the aim gets a halo. */

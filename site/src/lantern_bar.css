@@ -13,6 +13,7 @@ button { grid-area: 1 / 1; padding-inline: 0; }
   visibility: hidden;
 }
 
+/* Narrow layout */
 @media (max-width: 860px), (max-width: 53.75em) {
   .lantern { padding-bottom: 0.4rem; border-bottom: 1px solid var(--border); font-size: 0.8rem; }
 
@@ -20,6 +21,7 @@ button { grid-area: 1 / 1; padding-inline: 0; }
   button { align-self: end; }
 }
 
+/* Stacked layout */
 @media (width < 20em) {
   .lantern { grid-template-columns: minmax(0, 1fr); }
   .words, .lantern::before { grid-column: 1; }

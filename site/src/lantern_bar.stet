@@ -4,6 +4,7 @@ import ./pointing
 import ./words
 
 pub view LanternBar() {
+  // The tabindex lets this take the focus from its button, which goes at a win.
   <div class="lantern" tabindex="-1">
     if not game.current.is_won() {
       <button on.click={game.set_lantern(not game.is_lit)}>

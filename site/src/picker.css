@@ -38,8 +38,8 @@ nav :global([aria-selected=true]) { border-color: var(--brass); background: var(
 .name { display: grid; text-align: start; line-height: 1.25; white-space: normal; }
 small { color: var(--muted-foreground); font-weight: 400; }
 
-/* A long best has no room beside the token here, so it gets the whole width of its tab. A short
-   window narrows the page too, so this goes by the row's own width. */
+/* Outside the Narrow layout, a long best may have no room beside the token, and then gets the whole
+   width of its tab. A short window narrows the page too, so this goes by the row's own width. */
 @media (width > 860px) and (width > 53.75em) {
   @container (width < 70rem) {
     nav :global([role=tab]) { display: grid; grid-template-columns: auto 1fr; gap: 0 0.4rem; padding: 0.35rem 0.5rem; text-align: start; }
@@ -50,6 +50,7 @@ small { color: var(--muted-foreground); font-weight: 400; }
   }
 }
 
+/* Narrow layout */
 @media (max-width: 860px), (max-width: 53.75em) {
   nav :global([role=tablist]) { gap: 0.2rem; }
   nav :global([role=tab]) { flex-direction: column; gap: 0.15rem; padding: 0.2rem 0; font-size: 0.7rem; }
@@ -60,6 +61,7 @@ small { color: var(--muted-foreground); font-weight: 400; }
   small { min-height: 2lh; font-size: 0.65rem; line-height: 0.8125rem; }
 }
 
+/* Stacked layout */
 @media (width < 20em) {
   nav :global([role=tablist]) { grid-template-columns: repeat(3, minmax(0, 1fr)); }
 }

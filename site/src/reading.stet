@@ -9,6 +9,8 @@ import ./words
 pub view Reading() {
   <div class="reading">
     <Dial/>
+
+    // The tabindex lets this take the focus from "Skip to the result" or "Next cricket" as it goes.
     <div class="words" tabindex="-1">
       <div role="status">
         <h2 id="verdict">{words.headline(timeline.stage)}</h2>

@@ -25,6 +25,7 @@
 /* The button above the lesson is taller on a touch screen. */
 @media (pointer: coarse) { .lesson { padding-top: 3.25rem; } }
 
+/* Stacked layout */
 @media (width < 20em) {
   .works { grid-template-columns: minmax(0, 1fr); aspect-ratio: auto; }
   .lesson { padding: 0 0.75rem 0.5rem; }

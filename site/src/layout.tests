@@ -1,4 +1,4 @@
-// What a phone shows at once, and what stays where it is.
+// What each layout shows at once, and what stays where it is, from a small phone to a wide screen.
 import test_tabs { BoundingBox, BrowserTab, css, wait }
 import ./cricket { Breed }
 import ./player {
