@@ -1,9 +1,7 @@
 import json
 import test_tabs { css, open_blank_tab, open_tab, wait }
-import ./beat { all_settings }
-import ./player {
-  Earplugs, choose, open_game, saved_shelf, saved_spot, start_nudge, text_of, tile, try_nudge,
-}
+import ./player { Earplugs, choose, saved_shelf, saved_spot, start_nudge, text_of, tile, try_nudge }
+import ./setup { hunt_for, open_game }
 
 with test_tabs, Speaker = Earplugs {}
 
@@ -65,15 +63,7 @@ test "winding up doesn't always move a spot to the same place" {
 }
 
 test "the longest hunt gives nothing away, and can be won on the last square" {
-  tab = open_game()
-  var shelf = saved_shelf(tab)
-  tin = shelf.current().cricket
-  for setting in all_settings() {
-    if setting != tin.quiet_spot() { shelf.note(tin, setting) }
-  }
-
-  tab.store(:local, "shelf", json.encode(shelf))
-  tab.reload()
+  tab = open_game(hunts: [hunt_for(:tin).with_every_miss()])
   expect tab.count(css(".tile")) == 239 and tab.count(tile(12, 6)) == 0
   expect not tab.is_visible(css("#works"))
   try_nudge(tab, 12, 6)

@@ -1,17 +1,9 @@
-import test_tabs { BrowserTab, css, wait }
-import ./cricket { Cricket }
-import ./player { choose, middle_of, open_game, tap_square, text_of, tile, try_nudge }
+import test_tabs { css, wait }
+import ./player { choose, click_square, middle_of, tap_square, text_of, tile, try_nudge }
+import ./setup { hunt_for, open_game }
 import ./trial
-import ./wheel
 
 with test_tabs
-
-fn click_square(tab: BrowserTab, timing: Int, strength: Int) {
-  (x, y) = middle_of(timing, strength)
-  tab.point_at(css("#chart"), x, y)
-  tab.pointer_down()
-  tab.pointer_up()
-}
 
 test "each nudge colors its own square, and turns that square's hand" {
   tab = open_game()
@@ -43,11 +35,8 @@ test "a click anywhere in a square nudges at that square" {
   tab = open_game()
   tab.resize(each(700, 1280), 900)
   for (timing, strength) in [(1, 11), (18, 2)] {
-    (x, y) = middle_of(timing, strength)
     for corner in [-13.0, 13.0] {
-      tab.point_at(css("#chart"), x + corner, y + corner)
-      tab.pointer_down()
-      tab.pointer_up()
+      click_square(tab, timing, strength, off_by: corner)
       expect text_of(tab, ".controls b") == "{timing * 5}% | {strength}"
     }
   }
@@ -119,7 +108,7 @@ test "every square of a finished chart has the color of its own trial's last chi
   tab = open_game()
   choose(tab, "Midnight")
   try_nudge(tab, 8, 7)
-  midnight = Cricket { breed: :midnight, swing: 7, lever: 18 }
+  midnight = hunt_for(:midnight).cricket
   for setting in all_settings() {
     fill = tab.attribute(tile(setting.timing, setting.strength, part: "rect"), "fill")
     if setting == (Setting { timing: 8, strength: 7 }) {

@@ -2,9 +2,8 @@
 import random
 import test_tabs { BrowserTab, css, open_tab, wait }
 import ./cricket { Cricket }
-import ./player {
-  Earplugs, choose, is_warned, open_game, saved_shelf, start_nudge, text_of, try_nudge,
-}
+import ./player { Earplugs, choose, is_told_unsaved, saved_shelf, start_nudge, text_of, try_nudge }
+import ./setup { open_game }
 import ./speaker { Speaker }
 
 with test_tabs, Speaker = Earplugs {}
@@ -47,7 +46,7 @@ test "a clearing in mid-trial ends the trial, and forgets the pick, Quick trials
     expect text_of(tab, "[aria-selected=true]") == "Tin Chirping"
     expect text_of(tab, "#verdict") == "Chirp. Chirp. Chirp."
     expect text_of(tab, "#count") == "0 nudges"
-    expect tab.count(css(".tile, .alert")) == 0 and not is_warned(tab)
+    expect tab.count(css(".tile, .alert")) == 0 and not is_told_unsaved(tab)
   }
 }
 

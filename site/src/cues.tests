@@ -1,6 +1,7 @@
 import test_tabs { open_tab, wait }
 import ./cricket { Breed }
-import ./player { Earplugs, choose, is_heard, open_game, start_nudge, text_of, times_of }
+import ./player { Earplugs, choose, is_heard, start_nudge, text_of, times_of }
+import ./setup { open_game }
 
 with test_tabs, Speaker = Earplugs {}
 

@@ -3,7 +3,8 @@ import random
 import test_tabs { BrowserTab, css, wait }
 import ./beat { Setting, all_settings }
 import ./lantern
-import ./player { Earplugs, middle_of, open_game, saved_shelf, text_of, try_nudge }
+import ./player { Earplugs, middle_of, saved_shelf, text_of, try_nudge }
+import ./setup { open_game }
 import ./speaker { Speaker }
 import ./words
 

@@ -3,8 +3,9 @@ import json
 import test_tabs { BrowserTab, css, open_tab, wait }
 import ./beat { Setting }
 import ./player {
-  Earplugs, choose, is_warned, open_game, saved_shelf, start_nudge, text_of, tile, try_nudge,
+  Earplugs, choose, is_told_unsaved, saved_shelf, start_nudge, text_of, tile, try_nudge,
 }
+import ./setup { open_game }
 import ./speaker { Speaker }
 
 with test_tabs, Speaker = Earplugs {}
@@ -16,7 +17,7 @@ fn open_after_failed_save() -> BrowserTab {
   try_nudge(tab, 1, 1)
   tab.set_storage_full(true)
   try_nudge(tab, 2, 1)
-  expect is_warned(tab)
+  expect is_told_unsaved(tab)
   tab.click("Dismiss")
   tab.set_storage_full(false)
   tab
@@ -30,7 +31,7 @@ test "a win is saved after a failed save, along with another tab's nudge" {
   start_nudge(tab, 12, 6)
   wait(7s)
   for _ in 0..2 {
-    expect text_of(tab, "[aria-selected=true]") == "Tin Best: 4 nudges" and not is_warned(tab)
+    expect text_of(tab, "[aria-selected=true]") == "Tin Best: 4 nudges" and not is_told_unsaved(tab)
     expect tab.attribute(tile(3, 1), "class") == "tile tried"
     tab.reload()
   }
@@ -43,11 +44,11 @@ test "a win is saved after another tab's pick, and the next failure is announced
   other.close()
   choose(tab, "Tin")
   try_nudge(tab, 12, 6)
-  expect not is_warned(tab)
+  expect not is_told_unsaved(tab)
   tab.set_storage_full(true)
   choose(tab, "Copper")
   try_nudge(tab, 1, 1)
-  expect is_warned(tab)
+  expect is_told_unsaved(tab)
   tab.reload()
   expect text_of(tab, "[aria-selected=true]") == "Tin Best: 3 nudges"
 }
@@ -88,7 +89,7 @@ test "a dismissed notice stays away while the storage stays full" {
   tab = open_after_failed_save()
   tab.set_storage_full(true)
   try_nudge(tab, 3, 1)
-  expect text_of(tab, "#count") == "3 nudges" and not is_warned(tab)
+  expect text_of(tab, "#count") == "3 nudges" and not is_told_unsaved(tab)
 }
 
 test "a tab that missed another's save adds to it, after a failed save of its own" {
@@ -117,7 +118,7 @@ test "a winding up that wasn't saved gives way to another tab's save, and the wi
   try_nudge(tab, 12, 6)
   tab.set_storage_full(true)
   tab.click("Wind it up")
-  expect text_of(tab, "#count") == "0 nudges" and is_warned(tab)
+  expect text_of(tab, "#count") == "0 nudges" and is_told_unsaved(tab)
   tab.set_storage_full(false)
   choose(other, "Copper")
   expect text_of(tab, "[aria-selected=true]") == "Copper Chirping"

@@ -1,5 +1,6 @@
 import test_tabs { css, wait }
-import ./player { Earplugs, open_game, start_nudge, text_of, tile, try_nudge }
+import ./player { Earplugs, start_nudge, text_of, tile, try_nudge }
+import ./setup { open_game }
 import ./speaker { Speaker }
 import ./wheel
 

@@ -1,9 +1,9 @@
 import test_tabs { BrowserTab, css, open_tab, role, wait }
-import ./beat { all_settings }
+import ./beat { Setting, all_settings }
 import ./player {
-  Earplugs, aim, choose, glow, middle_of, open_game, open_long_hunt, start_nudge, tap_square,
-  text_of, tile, try_nudge,
+  Earplugs, aim, choose, glow, point_at_square, start_nudge, tap_square, text_of, tile, try_nudge,
 }
+import ./setup { hunt_for, open_game, open_save, saved_game }
 import ./speaker { Speaker }
 
 with test_tabs, Speaker = Earplugs {}
@@ -108,16 +108,6 @@ test "lighting it during the winning trial works, and is free" {
   expect text_of(tab, "#count") == "1 nudge" and tab.is_visible("Best: 1 nudge")
 }
 
-test "a save from before the lantern opens with it unused, and 239 misses leave one place" {
-  tab = open_long_hunt()
-  expect tab.count(css(".alert")) == 0 and tab.is_visible("Best: 1 nudge")
-  choose(tab, "Midnight")
-  expect text_of(tab, "#count") == "239 nudges"
-  tab.click("Light the lantern")
-  expect text_of(tab, "#places") == "1 place left"
-  expect tab.count(css(".glow")) == 1 and glows(tab, 8, 7)
-}
-
 test "a result that's kept back in one tab darkens squares only in the other" {
   (first, second) = (open_game(), open_tab("/"))
   first.click("Light the lantern")
@@ -181,11 +171,6 @@ test "an explanation words the wheel's top and bottom as the chart does, once it
     == "Not here. Timing 60%, strength 7 would have been in step, not half a beat off."
 }
 
-fn point_at_square(tab: BrowserTab, timing: Int, strength: Int) {
-  (x, y) = middle_of(timing, strength)
-  tab.point_at(css("#chart"), x, y)
-}
-
 test "the mouse or the aim is explained, whichever moved last" {
   tab = open_after_two_misses()
   aim(tab, 16, 2)
@@ -197,8 +182,7 @@ test "the mouse or the aim is explained, whichever moved last" {
   expect text_of(tab, "#finding") == could_be
 
   // A small move counts, though it's within the same square.
-  (x, y) = middle_of(4, 6)
-  tab.point_at(css("#chart"), x + 3.0, y)
+  point_at_square(tab, 4, 6, off_by: 3.0)
   expect text_of(tab, "#finding") == not_here
   if each(true, false) { tab.hover(css("h1")) } else { point_at_square(tab, -1, 6) }
   expect text_of(tab, "#finding") == could_be
@@ -216,8 +200,7 @@ test "a finger moves the aim, and never counts as the mouse" {
   tab.finger_move(css("header"), 200.0, 20.0)
   tab.finger_up()
   expect text_of(tab, "#finding") == near_edge
-  (x, y) = middle_of(4, 6)
-  tab.point_at(css("#chart"), x + 2.0, y)
+  point_at_square(tab, 4, 6, off_by: 2.0)
   expect text_of(tab, "#finding") == not_here
 }
 
@@ -248,9 +231,8 @@ test "a screen reader is told the places left, and of each square that the aim m
 
 test "two hunts that show the same results glow and explain alike, though one is being won" {
   set_time_limit(480s)
-  (first, second) = (open_game(), open_tab("/", browser: "other"))
-  shelf = first.stored(:local, "shelf") else ""
-  second.store(:local, "shelf", shelf.replace(`"swing":6`, `"swing":8`))
+  elsewhere = hunt_for(:tin, spot: Setting { timing: 12, strength: 8 })
+  (first, second) = (open_game(), open_save(saved_game([elsewhere]), browser: "other"))
   for tab in [first, second] {
     try_nudge(tab, 12, 3)
     try_nudge(tab, 12, 10)

@@ -1,9 +1,8 @@
 // What each layout shows at once, and what stays where it is, from a small phone to a wide screen.
 import test_tabs { BoundingBox, BrowserTab, css, wait }
 import ./cricket { Breed }
-import ./player {
-  Earplugs, aim, choose, open_game, open_long_hunt, saved_spot, tap_square, text_of, try_nudge,
-}
+import ./player { Earplugs, aim, choose, saved_spot, tap_square, text_of, try_nudge }
+import ./setup { open_game, open_long_hunt }
 import ./speaker { Speaker }
 
 with test_tabs, Speaker = Earplugs {}

@@ -3,9 +3,8 @@ import random
 import test_tabs { BrowserTab, css, open_tab, wait }
 import ./beat { Setting, all_settings }
 import ./cricket { Breed, Cricket }
-import ./player {
-  Earplugs, choose, glow, open_game, saved_shelf, saved_spot, start_nudge, text_of, tile,
-}
+import ./player { Earplugs, choose, glow, saved_shelf, saved_spot, start_nudge, text_of, tile }
+import ./setup { open_game }
 import ./speaker { Speaker }
 import ./trial { outcome_of, record }
 

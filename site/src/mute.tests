@@ -1,7 +1,8 @@
 // Mutes and unmutes three tabs at random, beside a plain model of which ones may be heard.
 import random
 import test_tabs { BrowserTab, open_tab, wait }
-import ./player { Earplugs, is_heard, open_game, start_nudge }
+import ./player { Earplugs, is_heard, start_nudge }
+import ./setup { open_game }
 import ./speaker { Speaker }
 
 with test_tabs, Speaker = Earplugs {}

@@ -1,7 +1,6 @@
-import json
 import test_tabs { BrowserTab, css }
-import ./beat { all_settings }
-import ./player { Earplugs, open_game, saved_shelf, text_of, try_nudge }
+import ./player { Earplugs, text_of, try_nudge }
+import ./setup { hunt_for, open_game, saved_game }
 import ./speaker { Speaker }
 
 with test_tabs, Speaker = Earplugs {}
@@ -53,16 +52,8 @@ test "the longest best fits every tab in any window, and makes none taller" {
   tab = open_game(has_touch_screen: each(true, false))
   tab.set_frame_rate(4)
   heights = heights_of_tabs(tab)
-  var shelf = saved_shelf(tab)
-  for cricket in shelf.hunts.map(hunt => hunt.cricket) {
-    for setting in all_settings() {
-      if setting != cricket.quiet_spot() { shelf.note(cricket, setting) }
-    }
-
-    shelf.note(cricket, cricket.quiet_spot())
-  }
-
-  tab.store(:local, "shelf", json.encode(shelf))
+  longest = Breed.all.map(breed => hunt_for(breed).with_every_miss().won())
+  tab.store(:local, "shelf", saved_game(longest))
   tab.reload()
   expect tab.texts(css("[role=tab] small")) == List.filled(6, Text("Best: 240 nudges"))
   expect heights_of_tabs(tab) == heights

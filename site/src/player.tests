@@ -1,7 +1,7 @@
-// Steps and questions that the page tests share.
+// Steps and questions that the page tests share. The games that they begin with are in setup.tests.
 import json
-import test_tabs { BrowserTab, css, open_blank_tab, wait }
-import ./beat { Setting, all_settings }
+import test_tabs { BrowserTab, css, role, wait }
+import ./beat { Setting }
 import ./cricket { Breed }
 import ./score { Sound }
 import ./shelf { Shelf }
@@ -26,40 +26,6 @@ pub fn times_of(is_wanted: fn(Sound) -> Bool) -> List<F64> {
   Speaker.play.calls.filter(call => is_wanted(call.args.sound)).map(call => call.args.at_ms)
 }
 
-fn saved_hunt(breed: Str, swing: Int, lever: Int) -> Text {
-  json.fill(`{"cricket":{"breed":?,"swing":?,"lever":?},"tried":[]}`, breed, swing, lever)
-}
-
-// The tin cricket has its quiet spot at timing 12, which is 60%, and strength 6.
-pub fn open_game(has_touch_screen: Bool = false) -> BrowserTab {
-  hunts = [
-    saved_hunt("tin", 6, 2),
-    saved_hunt("copper", 3, 10),
-    saved_hunt("brass", 10, 9),
-    saved_hunt("jade", 9, 0),
-    saved_hunt("garnet", 4, 15),
-    saved_hunt("midnight", 7, 18),
-  ]
-
-  tab = open_blank_tab()
-  if has_touch_screen { tab.add_touch_screen() }
-  tab.store(:local, "shelf", `{"chosen":"tin","hunts":[` + hunts.join(",") + `]}`)
-  tab.visit("/")
-  tab
-}
-
-// A save from before the lantern, with Tin hushed in 1 nudge and all of Midnight's misses tried.
-pub fn open_long_hunt() -> BrowserTab {
-  tab = open_game()
-  misses = all_settings().filter(it => it != (Setting { timing: 8, strength: 7 }))
-  text = (tab.stored(:local, "shelf") else "")
-    .replace(`"lever":2},"tried":[]`, `"lever":2},"tried":[{"timing":12,"strength":6}]`)
-    .replace(`"lever":18},"tried":[]`, `"lever":18},"tried":` + json.encode(misses))
-  tab.store(:local, "shelf", text)
-  tab.reload()
-  tab
-}
-
 pub fn saved_shelf(tab: BrowserTab) -> Shelf {
   json.decode<Shelf>(tab.stored(:local, "shelf") else "")
 }
@@ -68,7 +34,12 @@ pub fn saved_spot(tab: BrowserTab, breed: Breed) -> Setting {
   saved_shelf(tab).hunt_for(breed).cricket.quiet_spot()
 }
 
-pub fn is_warned(tab: BrowserTab) -> Bool {
+// A screen reader announces an alert when it appears.
+pub fn is_told_unreadable(tab: BrowserTab) -> Bool {
+  tab.texts(role(:alert)).has("Your saved game couldn't be read, so a new one has begun.")
+}
+
+pub fn is_told_unsaved(tab: BrowserTab) -> Bool {
   tab.screen().contains("Your changes couldn't be saved on this device.")
 }
 
@@ -93,6 +64,18 @@ pub fn middle_of(timing: Int, strength: Int) -> (F64, F64) {
   (F64(68 + 32 * timing), F64(406 - 32 * strength))
 }
 
+// `off_by` moves the mouse that far to the right of the square's middle, and as far down.
+pub fn point_at_square(tab: BrowserTab, timing: Int, strength: Int, off_by: F64 = 0.0) {
+  (x, y) = middle_of(timing, strength)
+  tab.point_at(css("#chart"), x + off_by, y + off_by)
+}
+
+pub fn click_square(tab: BrowserTab, timing: Int, strength: Int, off_by: F64 = 0.0) {
+  point_at_square(tab, timing, strength, off_by: off_by)
+  tab.pointer_down()
+  tab.pointer_up()
+}
+
 pub fn tap_square(tab: BrowserTab, timing: Int, strength: Int) {
   (x, y) = middle_of(timing, strength)
   tab.finger_down(css("#chart"), x, y)
@@ -111,3 +94,24 @@ pub fn glow(timing: Int, strength: Int) -> Text {
 }
 
 pub fn text_of(tab: BrowserTab, selector: Str) -> Text { tab.texts(css(selector)).join(" | ") }
+
+// On the tape a beat is 55 wide, and the first click is at 56.
+pub fn tick_at(x: Str) -> F64 {
+  ((x.to_float() else panic("{x} isn't a number")) - 56.0) / 0.55
+}
+
+fn whole_tick_of(tab: BrowserTab, selector: Str, attribute: Str) -> Int {
+  tick = tick_at(tab.attribute(css(selector), attribute) else "")
+  expect tick.is_near(tick.round(), 0.001)
+  tick.round().to_int_clamped()
+}
+
+// The tick that the tape is written up to.
+pub fn pen(tab: BrowserTab) -> Int { whole_tick_of(tab, "#written rect", "width") }
+
+pub fn taped_chirps(tab: BrowserTab) -> List<Int> {
+  List.filled_by(
+    tab.count(css(".chirp")),
+    i => whole_tick_of(tab, ".chirp:nth-of-type({i + 1})", "cx"),
+  )
+}

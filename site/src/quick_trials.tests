@@ -1,18 +1,14 @@
 // Quick trials, as the page plays them.
 import test_tabs { BrowserTab, css, open_tab, wait }
+import ./beat { Setting }
 import ./player {
-  Earplugs, aim, choose, is_warned, middle_of, open_game, open_long_hunt, start_nudge, text_of,
+  Earplugs, aim, choose, click_square, is_told_unsaved, pen, start_nudge, taped_chirps, text_of,
   tile, times_of, try_nudge,
 }
+import ./setup { hunt_for, open_game, open_long_hunt, open_quick_game }
 import ./speaker { Speaker }
 
 with test_tabs, Speaker = Earplugs {}
-
-fn open_quick_game() -> BrowserTab {
-  tab = open_game()
-  tab.click("Quick trials")
-  tab
-}
 
 // When each chirp and each click sounded, in milliseconds from the first click.
 fn rhythm() -> (List<Int>, List<Int>) {
@@ -22,20 +18,6 @@ fn rhythm() -> (List<Int>, List<Int>) {
     chirps.map(at => (at - clicks[0]).round().to_int_clamped()),
     clicks.map(at => (at - clicks[0]).round().to_int_clamped()),
   )
-}
-
-// How far the tape is written. A beat is 55 wide, and the first click is at 56.
-fn pen(tab: BrowserTab) -> Text? { tab.attribute(css("#written rect"), "width") }
-
-test "an older save opens with no notice, and plays trials of eight beats" {
-  tab = open_game()
-  wait(1s)
-  expect not tab.is_visible(css(".alert")) and not tab.is_checked("Quick trials")
-  start_nudge(tab, 7, 6)
-  wait(6300ms)
-  expect text_of(tab, "#verdict") == "Listen…"
-  wait(200ms)
-  expect text_of(tab, "#verdict") == "13% behind" and pen(tab) == "496"
 }
 
 test "a quick miss has all its results after four beats, and the rhythm carries on" {
@@ -55,14 +37,14 @@ test "a quick miss has all its results after four beats, and the rhythm carries 
   expect tab.count(css(".chirp")) == 4 and tab.count(css(".countdown")) == 0
   wait(1s)
   expect rhythm() == ([0, 800, 1704, 2504, 3304, 4104], [0, 800, 1600, 2400, 3200, 4000])
-  expect tab.count(css(".chirp")) == 4 and pen(tab) == "276"
+  expect tab.count(css(".chirp")) == 4 and pen(tab) == 400
   expect Speaker.cancel.calls.size == canceled
 }
 
 test "a quick trial can be skipped, and a quick win stops the click and sets a best" {
   tab = open_quick_game()
   try_nudge(tab, 7, 6)
-  expect text_of(tab, "#verdict") == "13% behind" and pen(tab) == "276"
+  expect text_of(tab, "#verdict") == "13% behind" and pen(tab) == 400
   aim(tab, 12, 6)
   earlier = times_of(sound => sound is :click).size
   tab.click("Nudge")
@@ -76,9 +58,9 @@ test "a quick trial can be skipped, and a quick win stops the click and sets a b
   wait(5s)
   clicks = times_of(sound => sound is :click)[earlier..]
   expect clicks.size == 4 and (clicks[3] - clicks[0]).is_near(2400.0, 0.01)
-  expect pen(tab) == "276"
+  expect pen(tab) == 400
   tab.click("Wind it up")
-  expect tab.is_checked("Quick trials") and pen(tab) == "496"
+  expect tab.is_checked("Quick trials") and pen(tab) == 800
 }
 
 test "the choice lasts through a reload, and holds for every tab, cricket and repeat" {
@@ -206,49 +188,30 @@ test "an open tab keeps its choice when the saved one is damaged, until it's rel
   tab.store(:local, "quick-trials", "damaged")
   expect tab.is_checked("Quick trials")
   try_nudge(tab, 7, 6)
-  expect text_of(tab, "#verdict") == "13% behind" and pen(tab) == "276"
+  expect text_of(tab, "#verdict") == "13% behind" and pen(tab) == 400
   tab.reload()
   wait(1s)
   expect not tab.is_checked("Quick trials") and text_of(tab, "#count") == "1 nudge"
-  expect not tab.is_visible(css(".alert")) and not is_warned(tab)
+  expect not tab.is_visible(css(".alert")) and not is_told_unsaved(tab)
 }
 
 test "a quick win's tape has four beats only in its own tab, and until the cricket is put away" {
   (tab, other) = (open_quick_game(), open_tab("/"))
   try_nudge(tab, 12, 6)
-  expect pen(tab) == "276" and pen(other) == "496"
+  expect pen(tab) == 400 and pen(other) == 800
   for breed in ["Copper", "Tin"] { choose(tab, breed) }
   expect text_of(tab, "#verdict") == "Quiet, at last."
-  expect pen(tab) == "496" and tab.is_checked("Quick trials")
+  expect pen(tab) == 800 and tab.is_checked("Quick trials")
 }
 
 test "a click that cuts a quick win short leaves that win's tape" {
   tab = open_quick_game()
-  for (timing, strength, pause) in [(12, 6, 500ms), (3, 3, 0s)] {
-    (x, y) = middle_of(timing, strength)
-    tab.point_at(css("#chart"), x, y)
-    tab.pointer_down()
-    tab.pointer_up()
-    wait(pause)
-  }
-
+  click_square(tab, 12, 6)
+  wait(500ms)
+  click_square(tab, 3, 3)
   expect text_of(tab, "#verdict") == "Quiet, at last." and text_of(tab, "#count") == "1 nudge"
   expect text_of(tab, "[aria-selected=true]") == "Tin Best: 1 nudge"
-  expect text_of(tab, ".controls b") == "60% | 6" and pen(tab) == "276"
-}
-
-// Puts a cricket's spot somewhere else, and brings that cricket out.
-fn move_spot(tab: BrowserTab, breed: Str, from: Str, to: Str) {
-  tab.store(:local, "shelf", (tab.stored(:local, "shelf") else "").replace(from, to))
-  choose(tab, breed)
-}
-
-// The tick of each chirp on the tape.
-fn taped_chirps(tab: BrowserTab) -> List<Int> {
-  List.filled_by(tab.count(css(".chirp")), i => {
-    x = tab.attribute(css(".chirp:nth-of-type({i + 1})"), "cx")?.to_float() else 0.0
-    ((x - 56.0) / 0.55).round().to_int_clamped()
-  })
+  expect text_of(tab, ".controls b") == "60% | 6" and pen(tab) == 400
 }
 
 fn expect_last_chirp_like(tab: BrowserTab, timing: Int, strength: Int) {
@@ -257,8 +220,8 @@ fn expect_last_chirp_like(tab: BrowserTab, timing: Int, strength: Int) {
 }
 
 test "a quick miss of Garnet's goes on until its last chirp has its square's color" {
-  tab = open_quick_game()
-  move_spot(tab, "Garnet", from: `"swing":4,"lever":15`, to: `"swing":6,"lever":9`)
+  tab = open_quick_game(hunts: [hunt_for(:garnet, spot: Setting { timing: 19, strength: 6 })])
+  choose(tab, "Garnet")
   start_nudge(tab, 19, 7)
   wait(3600ms)
   expect text_of(tab, "#verdict") == "Listen…" and tab.count(css(".tile")) == 0
@@ -268,18 +231,18 @@ test "a quick miss of Garnet's goes on until its last chirp has its square's col
   expect tab.attribute(css(".countdown"), "pathLength") == "600"
   wait(200ms)
   expect text_of(tab, "#verdict") == "9% behind" and text_of(tab, "#count") == "1 nudge"
-  expect taped_chirps(tab) == [0, 100, 297, 408, 509] and pen(tab) == "386"
+  expect taped_chirps(tab) == [0, 100, 297, 408, 509] and pen(tab) == 600
   expect_last_chirp_like(tab, 19, 7)
 }
 
 test "a quick miss of Midnight's can take seven beats" {
-  tab = open_quick_game()
-  move_spot(tab, "Midnight", from: `"swing":7,"lever":18`, to: `"swing":10,"lever":9`)
+  tab = open_quick_game(hunts: [hunt_for(:midnight, spot: Setting { timing: 19, strength: 10 })])
+  choose(tab, "Midnight")
   start_nudge(tab, 19, 9)
   wait(4800ms)
   expect text_of(tab, "#verdict") == "Listen…"
   wait(200ms)
-  expect text_of(tab, "#verdict") == "7% behind" and pen(tab) == "441"
+  expect text_of(tab, "#verdict") == "7% behind" and pen(tab) == 700
   expect taped_chirps(tab).size == 8 and taped_chirps(tab).last() == 607
   expect_last_chirp_like(tab, 19, 9)
 }
@@ -292,9 +255,9 @@ test "a quick miss that's skipped has the same tape, and goes straight to the se
   expect text_of(tab, "#verdict") == "Listen…"
   wait(200ms)
   expect text_of(tab, "#verdict") == "22% behind"
-  expect taped_chirps(tab) == [0, 100, 175, 240, 325, 422] and pen(tab) == "331"
+  expect taped_chirps(tab) == [0, 100, 175, 240, 325, 422] and pen(tab) == 500
   try_nudge(tab, 8, 6)
-  expect taped_chirps(tab) == [0, 100, 175, 240, 325, 422] and pen(tab) == "331"
+  expect taped_chirps(tab) == [0, 100, 175, 240, 325, 422] and pen(tab) == 500
   wait(3s)
   clicks = times_of(sound => sound is :click).reversed()
   chirps = times_of(sound => sound is :chirp(_, _)).reversed()

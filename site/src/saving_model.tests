@@ -4,8 +4,9 @@ import random
 import test_tabs { BrowserTab, css, open_tab, wait }
 import ./cricket { Breed }
 import ./player {
-  Earplugs, choose, is_warned, open_game, saved_shelf, saved_spot, text_of, tile, try_nudge,
+  Earplugs, choose, is_told_unsaved, saved_shelf, saved_spot, text_of, tile, try_nudge,
 }
+import ./setup { open_game }
 import ./shelf { Shelf }
 import ./speaker { Speaker }
 import ./words
@@ -87,7 +88,7 @@ test "what a tab shows is saved unless it has said otherwise, and no tab undoes 
     wait(20ms)
     if saved_shelf(tab) != before { is_notice_recent = [false, false] }
     if not is_full { is_excused[at] = false }
-    if is_warned(tab) {
+    if is_told_unsaved(tab) {
       expect is_full
       (is_excused[at], is_notice_recent[at]) = (true, true)
       tab.click("Dismiss")

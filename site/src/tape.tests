@@ -1,15 +1,10 @@
 import test_tabs { BrowserTab, css }
 import ./beat { Setting }
-import ./cricket { Cricket }
-import ./player { Earplugs, choose, open_game, try_nudge }
+import ./player { Earplugs, choose, taped_chirps, tick_at, try_nudge }
+import ./setup { hunt_for, open_game }
 import ./speaker { Speaker }
 
 with test_tabs, Speaker = Earplugs {}
-
-// A beat is 55 wide, and the first click is at 56.
-fn tick_at(x: Str) -> F64 {
-  ((x.to_float() else panic("{x} isn't a number")) - 56.0) / 0.55
-}
 
 fn expect_wave(tab: BrowserTab, selector: Str, recording: Recording) {
   points = (tab.attribute(css(selector), "points") else "").split(' ').list().map(it => Text(it))
@@ -28,16 +23,10 @@ test "the tape draws every movement and chirp of the trial, against the settled 
   tab = open_game()
   choose(tab, "Midnight")
   try_nudge(tab, timing, strength)
-  midnight = Cricket { breed: :midnight, swing: 7, lever: 18 }
-  recording = trial.record(midnight, Setting { timing, strength })
+  recording = trial.record(hunt_for(:midnight).cricket, Setting { timing, strength })
   expect_wave(tab, ".trace", recording)
   expect_wave(tab, ".ghost", trial.undisturbed())
-  expect tab.count(css(".chirp")) == recording.chirps.size
-  for i, chirp in recording.chirps {
-    x = tab.attribute(css(".chirp:nth-of-type({i + 1})"), "cx") else ""
-    expect tick_at(x).is_near(F64(chirp), 0.001)
-  }
-
+  expect taped_chirps(tab) == recording.chirps
   for beat in 0..=8 {
     expect tab.count(css("#tape .click[d^='M{56 + 55 * beat} ']")) == 1
   }

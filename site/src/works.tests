@@ -1,5 +1,6 @@
 import test_tabs { css }
-import ./player { Earplugs, open_game, text_of, try_nudge }
+import ./player { Earplugs, text_of, try_nudge }
+import ./setup { open_game }
 import ./speaker { Speaker }
 
 with test_tabs, Speaker = Earplugs {}
