@@ -1,12 +1,10 @@
 #!/usr/bin/env node
 // Looks at the built page in a contrast theme: every check here is on the pixels that it draws.
 import assert from "node:assert/strict";
-import { readFileSync } from "node:fs";
 import { after, test } from "node:test";
 import { openBrowser } from "./parts/chromium.mjs";
-import { openGame, savedGame, screens, wonIn } from "./parts/player.mjs";
+import { openGame, savedGame, screens, source, wonIn } from "./parts/player.mjs";
 
-const pixelsSource = readFileSync(new URL("parts/pixels.js", import.meta.url), "utf8");
 const browser = await openBrowser(process.env.SITE);
 after(() => browser.close());
 
@@ -19,7 +17,7 @@ async function openInTheme(shelf, scheme) {
   ];
   const game = await openGame(browser, shelf, { "Emulation.setEmulatedMedia": { features } });
   await game.resize(1280, 900, 3);
-  await game.evaluate(pixelsSource);
+  await game.evaluate(source("pixels.js"));
   return game;
 }
 

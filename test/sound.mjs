@@ -1,24 +1,19 @@
 #!/usr/bin/env node
 // Listens to the built page: every check here is on the samples that its Web Audio puts out.
 import assert from "node:assert/strict";
-import { readFileSync } from "node:fs";
 import { after, test } from "node:test";
 import { openBrowser } from "./parts/chromium.mjs";
+import { missesFor, savedGame, setUpWith, source } from "./parts/player.mjs";
 
-const earSource = readFileSync(new URL("parts/ear.js", import.meta.url), "utf8");
 const browser = await openBrowser(process.env.SITE);
 after(() => browser.close());
 
-// Every cricket here has its spot at timing 12 and strength 6. `steps` runs in the page, and
-// `device` has the settings of `ear` to begin with. `begun` replaces parts of some breeds' hunts.
-function listen(chosen, steps, device = {}, begun = {}) {
-  const breeds = ["tin", "copper", "brass", "jade", "garnet", "midnight"];
-  const fresh = (breed) => ({ cricket: { breed, swing: 6, lever: 2 }, tried: [] });
-  const hunts = breeds.map((breed) => ({ ...fresh(breed), ...begun[breed] }));
-  const shelf = JSON.stringify({ chosen, hunts });
-  const save = `localStorage.clear(); localStorage.setItem("shelf", '${shelf}');`;
+// `steps` runs in the page, and `device` has the settings of `ear` to begin with. `chosen` and
+// `huntOf` are as for `savedGame`.
+function listen(chosen, steps, device = {}, huntOf) {
+  const ear = `${source("ear.js")}Object.assign(ear, ${JSON.stringify(device)});`;
   const result = `(${steps})().then(async (marks) => ({ ...marks, ...(await ear.heard()) }))`;
-  return browser.run(`${save}${earSource}Object.assign(ear, ${JSON.stringify(device)});`, result);
+  return browser.run(setUpWith(savedGame(huntOf, chosen)) + ear, result);
 }
 
 const beats = (from, to, beatMs, gapMs = 0) =>
@@ -303,18 +298,12 @@ for (const device of [{ block: 1024 }, { block: 1024, stallMs: 150 }, { block: 8
   }
 }
 
-// Soft nudges rule out the least, so trying them first gives the lantern the most to weigh.
-const allMisses = Array.from({ length: 240 }, (_, i) => ({
-  timing: i % 20,
-  strength: 1 + Math.floor(i / 20),
-})).filter(({ timing, strength }) => timing !== 8 || strength !== 7);
-
 // This alone goes by real time. The fastest of several lightings is the one least upset by a busy
 // machine, and the page's clock is charged three times that, as on a slower device.
 for (const [breed, label, beatMs] of [["midnight", "Midnight", 700], ["tin", "Tin", 800]]) {
   test(`lighting ${label}'s lantern after 239 misses doesn't upset the rhythm`, async () => {
     const steps = `async () => {
-      while (!document.querySelector("#chart")) await ear.settle();
+      await controls.untilDrawn(ear.settle);
       await ear.press("${label}");
       await ear.press("Turn sound on");
       await ear.wait(1000);
@@ -329,8 +318,11 @@ for (const [breed, label, beatMs] of [["midnight", "Midnight", 700], ["tin", "Ti
       await ear.wait(${4.5 * beatMs - 1000} - 3 * fastest);
       return { places: document.querySelector("#places").textContent };
     }`;
-    const hunt = { cricket: { breed, swing: 7, lever: 18 }, tried: allMisses };
-    const heard = await listen("jade", steps, {}, { [breed]: hunt });
+
+    // Soft nudges rule out the least, so trying them first gives the lantern the most to weigh.
+    const spot = { timing: 8, strength: 7 };
+    const hunt = { spot, tried: missesFor(spot) };
+    const heard = await listen("jade", steps, {}, (it) => (it === breed ? hunt : {}));
     const zero = heard.metronome[0].start;
     assertTimes(heard.metronome, zero, beats(0, 4, beatMs));
     assertTimes(heard.cricket, zero, beats(0, 4, beatMs));

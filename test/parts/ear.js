@@ -1,5 +1,6 @@
-// Runs in the page, ahead of its script. The page's Web Audio renders into a buffer in place of a
-// loudspeaker, and its clocks move only when `ear` says, so a busy machine can't change a result.
+// Runs in the page, after controls.js and ahead of the page's own script. The page's Web Audio
+// renders into a buffer in place of a loudspeaker, and its clocks move only when `ear` says, so a
+// busy machine can't change a result.
 {
   const samplesPerMs = 48;
   const length = 14_000 * samplesPerMs;
@@ -142,25 +143,22 @@
     },
 
     async press(label) {
-      const buttons = [...document.querySelectorAll("button")];
-      buttons.find((button) => button.textContent.trim().startsWith(label)).click();
+      controls.press(label);
       await settle();
       return now;
     },
 
     async toggleQuickTrials() {
-      while (!document.querySelector("#chart")) await settle();
+      await controls.untilDrawn(settle);
       document.querySelector(".quick").click();
       await settle();
     },
 
     async nudge(timing, strength) {
-      while (!document.querySelector("#chart")) await settle();
+      await controls.untilDrawn(settle);
       await ear.wait(100);
       for (const [label, value] of Object.entries({ Timing: timing, Strength: strength })) {
-        const slider = document.querySelector(`input[aria-label=${label}]`);
-        slider.value = value;
-        slider.dispatchEvent(new Event("input", { bubbles: true }));
+        controls.slide(label, value);
         await settle();
       }
       frames = 0;

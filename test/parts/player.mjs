@@ -1,23 +1,36 @@
 // Plays the built page, with browser settings that a page test doesn't have.
 import { readFileSync } from "node:fs";
 
-const wordsSource = readFileSync(new URL("words.js", import.meta.url), "utf8");
 const breeds = ["tin", "copper", "brass", "jade", "garnet", "midnight"];
-const spot = { timing: 12, strength: 6 };
 
-const misses = Array.from({ length: 240 }, (_, i) => ({
-  timing: i % 20,
-  strength: 1 + Math.floor(i / 20),
-})).filter(({ timing, strength }) => timing !== spot.timing || strength !== spot.strength);
+// A timing is in steps of 5%, so this is at 60%.
+const usualSpot = { timing: 12, strength: 6 };
 
-const missedTimes = (count) => ({ tried: misses.slice(0, count) });
-export const wonIn = (count) => ({ tried: [...misses.slice(0, count - 1), spot] });
+// Every square but the spot, the softest first.
+export const missesFor = (spot = usualSpot) =>
+  Array.from({ length: 240 }, (_, i) => ({ timing: i % 20, strength: 1 + Math.floor(i / 20) }))
+    .filter(({ timing, strength }) => timing !== spot.timing || strength !== spot.strength);
 
-// Every cricket here has its spot at 60%, strength 6. `begun` replaces parts of a breed's hunt.
-export function savedGame(begun = () => ({})) {
-  const fresh = (breed) => ({ cricket: { breed, swing: 6, lever: 2 }, tried: [] });
-  const hunts = breeds.map((breed) => ({ ...fresh(breed), ...begun(breed) }));
-  return JSON.stringify({ chosen: "tin", hunts });
+export const wonIn = (count) => ({ tried: [...missesFor().slice(0, count - 1), usualSpot] });
+
+// `huntOf` may give a breed a `spot` of its own, and the nudges that have been `tried`.
+export function savedGame(huntOf = () => ({}), chosen = "tin") {
+  const hunts = breeds.map((breed) => {
+    const { spot = usualSpot, tried = [] } = huntOf(breed);
+
+    // A toy's lever is half a beat from its spot.
+    return { cricket: { breed, swing: spot.strength, lever: (spot.timing + 10) % 20 }, tried };
+  });
+  return JSON.stringify({ chosen, hunts });
+}
+
+// The text of one of this folder's scripts that run in the page.
+export const source = (name) => readFileSync(new URL(name, import.meta.url), "utf8");
+
+// A script to run ahead of the page's own. `shelf` is the saved text, or null for a first visit.
+export function setUpWith(shelf) {
+  const save = shelf === null ? "" : `localStorage.setItem("shelf", ${JSON.stringify(shelf)});`;
+  return `localStorage.clear(); ${save}${source("controls.js")}`;
 }
 
 // Every frame has the same time, so a trial stays as it is until it's skipped.
@@ -26,11 +39,8 @@ const stopClock = `{
   window.requestAnimationFrame = (draw) => nextFrame(() => draw(0));
 }`;
 
-// `shelf` is the saved text, or null for a first visit.
 export async function openGame(browser, shelf, device) {
-  const save = shelf === null ? "" : `localStorage.setItem("shelf", ${JSON.stringify(shelf)});`;
-  const setUp = `localStorage.clear(); ${save}${stopClock}${wordsSource}`;
-  const page = await browser.open(setUp, device);
+  const page = await browser.open(setUpWith(shelf) + stopClock + source("words.js"), device);
 
   // Calls a function in the page, and then waits for what it changed to be drawn.
   async function call(steps, ...values) {
@@ -39,26 +49,12 @@ export async function openGame(browser, shelf, device) {
     return result;
   }
 
-  await call(async () => {
-    while (!document.querySelector("#chart")) await new Promise(requestAnimationFrame);
-  });
-
-  const press = (label) =>
-    call((label) => {
-      const buttons = [...document.querySelectorAll("button")];
-      buttons.find((button) => button.textContent.trim().startsWith(label)).click();
-    }, label);
-
-  const slide = (label, value) =>
-    call((label, value) => {
-      const slider = document.querySelector(`[aria-label=${label}]`);
-      slider.value = value;
-      slider.dispatchEvent(new Event("input", { bubbles: true }));
-    }, label, value);
+  await call(() => controls.untilDrawn(() => new Promise(requestAnimationFrame)));
+  const press = (label) => call((it) => controls.press(it), label);
 
   async function aim(timing, strength) {
-    await slide("Timing", timing);
-    await slide("Strength", strength);
+    await call((it) => controls.slide("Timing", it), timing);
+    await call((it) => controls.slide("Strength", it), strength);
   }
 
   return {
@@ -89,7 +85,7 @@ export const screens = {
   "a damaged save": ["damaged", (game) => game.press("Peek inside")],
   "a trial": [savedGame(), (game) => game.press("Nudge")],
   "a long hunt": [
-    savedGame((breed) => (breed === "tin" ? missedTimes(239) : wonIn(12))),
+    savedGame((breed) => (breed === "tin" ? { tried: missesFor() } : wonIn(12))),
     async (game) => {
       await game.press("Light the lantern");
       await game.press("Peek inside");
