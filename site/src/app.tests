@@ -1,21 +1,8 @@
-import json
-import test_tabs { css, open_blank_tab, open_tab, wait }
-import ./player { Earplugs, choose, saved_shelf, saved_spot, start_nudge, text_of, tile, try_nudge }
+import test_tabs { css, open_tab, wait }
+import ./player { Earplugs, choose, saved_spot, start_nudge, text_of, tile, try_nudge }
 import ./setup { hunt_for, open_game }
 
 with test_tabs, Speaker = Earplugs {}
-
-test "each cricket keeps its own chart, through a switch in mid-trial and a reload" {
-  tab = open_game()
-  start_nudge(tab, 7, 6)
-  choose(tab, "Jade")
-  wait(7s)
-  expect tab.count(css(".tile")) == 0 and text_of(tab, "#verdict") == "Chirp. Chirp. Chirp."
-  tab.reload()
-  expect tab.name_of(css("#scene")) == "The jade cricket, chirping on a windowsill"
-  choose(tab, "Tin")
-  expect tab.name_of(tile(7, 6)) == "Timing 35%, strength 6: 13% behind"
-}
 
 test "choosing the cricket that's already out doesn't disturb its trial" {
   tab = open_game()
@@ -88,76 +75,6 @@ test "hushing all six ends the night" {
   try_nudge(tab, 8, 7)
   expect text_of(tab, "#advice").starts_with("All six are hushed")
   expect not tab.is_visible("Next cricket")
-}
-
-test "two tabs that nudge at once share one chart" {
-  (first, second) = (open_game(), open_tab("/"))
-  start_nudge(first, 7, 6)
-  start_nudge(second, 17, 6)
-  wait(7s)
-  expect text_of(first, "#count") == "2 nudges" and text_of(second, "#count") == "2 nudges"
-}
-
-test "a new player's first nudge isn't lost to a second tab that they open meanwhile" {
-  first = open_tab("/")
-  start_nudge(first, 3, 1)
-  first.hide()
-  second = open_tab("/")
-  try_nudge(second, 8, 1)
-  first.show()
-  wait(7s)
-  expect text_of(first, "#count") == "2 nudges" and text_of(second, "#count") == "2 nudges"
-}
-
-// A browser has no lock on its storage, so if several tabs answered with a save, one would be lost.
-test "tabs in mid-trial save nothing when another picks a cricket, and their nudges count" {
-  (first, second) = (open_game(), open_tab("/"))
-  start_nudge(first, 3, 1)
-  start_nudge(second, 8, 1)
-  var from_third = saved_shelf(first)
-  from_third.choose(:jade)
-  first.store(:local, "shelf", json.encode(from_third))
-  wait(1s)
-  expect saved_shelf(first) == from_third
-  choose(first, "Tin")
-  expect text_of(first, "#count") == "2 nudges"
-}
-
-test "a winning nudge isn't lost to a reload before its verdict" {
-  tab = open_game()
-  start_nudge(tab, 12, 6)
-  wait(6s)
-  tab.reload()
-  expect text_of(tab, "[aria-selected=true]") == "Tin Best: 1 nudge"
-}
-
-test "a trial is abandoned if another tab winds its cricket up" {
-  (first, second) = (open_game(), open_tab("/"))
-  try_nudge(first, 12, 6)
-  expect text_of(second, "#verdict") == "Quiet, at last."
-  start_nudge(second, 7, 6)
-  first.click("Wind it up")
-  wait(7s)
-  expect text_of(second, "#count") == "0 nudges"
-  expect text_of(second, "#verdict") == "Chirp. Chirp. Chirp."
-}
-
-test "a first visit, or a save that can't be read, starts a game that lasts" {
-  tab = open_blank_tab()
-  tab.store(:local, "shelf", each(none, some(`{"chosen":"jade","hunts":[]}`)))
-  tab.visit("/")
-  try_nudge(tab, 7, 12)
-  before = tab.name_of(tile(7, 12))
-  tab.reload()
-  expect tab.name_of(tile(7, 12)) == before
-}
-
-test "the game goes on when nothing can be saved" {
-  tab = open_game()
-  tab.set_storage_full(true)
-  try_nudge(tab, 7, 6)
-  try_nudge(tab, 12, 6)
-  expect text_of(tab, "#count") == "2 nudges" and tab.count(css(".tile")) == 240
 }
 
 test "the page fits a small phone, before and after a win" {

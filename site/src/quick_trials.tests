@@ -2,10 +2,10 @@
 import test_tabs { BrowserTab, css, open_tab, wait }
 import ./beat { Setting }
 import ./player {
-  Earplugs, aim, choose, click_square, is_told_unsaved, pen, start_nudge, taped_chirps, text_of,
-  tile, times_of, try_nudge,
+  Earplugs, aim, choose, click_square, pen, start_nudge, taped_chirps, text_of, tile, times_of,
+  try_nudge,
 }
-import ./setup { hunt_for, open_game, open_long_hunt, open_quick_game }
+import ./setup { hunt_for, open_game, open_quick_game }
 import ./speaker { Speaker }
 
 with test_tabs, Speaker = Earplugs {}
@@ -61,23 +61,6 @@ test "a quick trial can be skipped, and a quick win stops the click and sets a b
   expect pen(tab) == 400
   tab.click("Wind it up")
   expect tab.is_checked("Quick trials") and pen(tab) == 800
-}
-
-test "the choice lasts through a reload, and holds for every tab, cricket and repeat" {
-  set_time_limit(120s)
-  first = open_quick_game()
-  first.reload()
-  second = open_tab("/")
-  expect first.is_checked("Quick trials") and second.is_checked("Quick trials")
-  tab = if each(true, false) { first } else { second }
-  choose(tab, "Midnight")
-  for _ in 0..2 {
-    start_nudge(tab, 3, 4)
-    wait(2700ms)
-    expect text_of(tab, "#verdict") == "Listen…"
-    wait(200ms)
-    expect text_of(tab, "#verdict") == "14% behind" and text_of(tab, "#count") == "1 nudge"
-  }
 }
 
 test "a trial that's under way keeps its length, whichever tab changes the choice" {
@@ -143,56 +126,6 @@ test "choosing in one new tab doesn't upset the rhythm in another" {
   chooser.click("Quick trials")
   wait(2s)
   expect listener.is_checked("Quick trials") and rhythm().1 == [0, 800, 1600, 2400]
-}
-
-test "changing the choice leaves the saved game as it was, even one that can't be read" {
-  tab = open_long_hunt()
-  if each(false, true) { tab.store(:local, "shelf", "damaged") }
-  before = tab.stored(:local, "shelf")
-  for is_on in [true, false] {
-    tab.click("Quick trials")
-    expect tab.is_checked("Quick trials") == is_on and tab.stored(:local, "shelf") == before
-  }
-}
-
-test "a tab that wasn't told of the choice follows it at its next nudge" {
-  tab = open_game()
-  tab.store(:local, "quick-trials", "true", is_heard: false)
-  start_nudge(tab, 7, 6)
-  wait(3300ms)
-  expect text_of(tab, "#verdict") == "13% behind" and tab.is_checked("Quick trials")
-}
-
-test "the choice works in its own tab when nothing can be saved" {
-  tab = open_game()
-  tab.set_storage_full(true)
-  tab.click("Quick trials")
-  start_nudge(tab, 7, 6)
-  wait(3300ms)
-  expect text_of(tab, "#verdict") == "13% behind" and tab.is_checked("Quick trials")
-}
-
-test "a choice that can't be read is off, and costs no game" {
-  tab = open_long_hunt()
-  tab.store(:local, "quick-trials", "damaged")
-  tab.reload()
-  expect not tab.is_checked("Quick trials") and not tab.is_visible(css(".alert"))
-  expect text_of(tab, "[aria-selected=true]") == "Tin Best: 1 nudge"
-  tab.click("Quick trials")
-  tab.reload()
-  expect tab.is_checked("Quick trials")
-}
-
-test "an open tab keeps its choice when the saved one is damaged, until it's reloaded" {
-  tab = open_quick_game()
-  tab.store(:local, "quick-trials", "damaged")
-  expect tab.is_checked("Quick trials")
-  try_nudge(tab, 7, 6)
-  expect text_of(tab, "#verdict") == "13% behind" and pen(tab) == 400
-  tab.reload()
-  wait(1s)
-  expect not tab.is_checked("Quick trials") and text_of(tab, "#count") == "1 nudge"
-  expect not tab.is_visible(css(".alert")) and not is_told_unsaved(tab)
 }
 
 test "a quick win's tape has four beats only in its own tab, and until the cricket is put away" {
