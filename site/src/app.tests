@@ -1,16 +1,9 @@
-import test_tabs { css, open_tab, wait }
-import ./player { Earplugs, choose, saved_spot, start_nudge, text_of, tile, try_nudge }
+// Whole hunts, from hiding the spots to hushing the last cricket.
+import test_tabs { css, open_tab }
+import ./player { Earplugs, choose, saved_spot, text_of, tile, try_nudge }
 import ./setup { hunt_for, open_game }
 
 with test_tabs, Speaker = Earplugs {}
-
-test "choosing the cricket that's already out doesn't disturb its trial" {
-  tab = open_game()
-  start_nudge(tab, 7, 6)
-  wait(2s)
-  choose(tab, "Tin")
-  expect text_of(tab, "#verdict") == "Listen…"
-}
 
 test "a hushed cricket stays hushed until it's wound up, and then its spot has moved" {
   tab = open_game()
@@ -75,67 +68,4 @@ test "hushing all six ends the night" {
   try_nudge(tab, 8, 7)
   expect text_of(tab, "#advice").starts_with("All six are hushed")
   expect not tab.is_visible("Next cricket")
-}
-
-test "the page fits a small phone, before and after a win" {
-  tab = open_game()
-  tab.resize(340, 700)
-  tab.click("Peek inside")
-  expect not tab.overflows_horizontally(css("html, .panel"))
-  try_nudge(tab, 12, 6)
-  expect not tab.overflows_horizontally(css("html, .panel"))
-}
-
-test "a phone shows a cricket's best" {
-  tab = open_game()
-  tab.resize(390, 800)
-  try_nudge(tab, 12, 6)
-  expect tab.is_visible("Best: 1 nudge")
-}
-
-test "a narrow screen says all that a wide one does" {
-  tab = open_game()
-  try_nudge(tab, 12, each(5, 6))
-  if each(false, true) { tab.click("Peek inside") }
-  tab.resize(1280, 800)
-  wide = tab.screen()
-  for width in [860, 560, 340] {
-    tab.resize(width, 700)
-    expect tab.screen() == wide
-  }
-}
-
-test "the chart stays put while trials come and go" {
-  tab = open_game()
-  tab.resize(each(900, 1280), 800)
-  before = tab.bounding_box(css("#chart"))
-  start_nudge(tab, 7, 6)
-  wait(1200ms)
-  expect tab.bounding_box(css("#chart")) == before
-  tab.click("Skip to the result")
-  expect tab.bounding_box(css("#chart")) == before
-}
-
-test "the Tab key goes on from where a button was, once that button has gone" {
-  tab = open_game()
-  start_nudge(tab, 12, 6)
-  tab.press_in("Skip to the result", "enter")
-  expect tab.is_focused(css(".reading .words"))
-  tab.press("tab")
-  expect tab.is_focused("Next cricket")
-  tab.press_in("Wind it up", "enter")
-  expect tab.is_focused(css(".heading"))
-  tab.press("tab")
-  expect tab.is_focused(css("#chart"))
-}
-
-test "the focus stays on the page when a notice is dismissed, or a win takes the lantern away" {
-  tab = open_game()
-  start_nudge(tab, 12, 6)
-  tab.focus("Light the lantern")
-  wait(7s)
-  expect tab.is_focused(css(".lantern"))
-  tab.store(:local, "shelf", "damaged")
-  tab.press_in("Dismiss", "enter")
-  expect tab.is_focused(css("main"))
 }

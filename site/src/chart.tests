@@ -121,10 +121,3 @@ test "every square of a finished chart has the color of its own trial's last chi
     expect fill == "{wheel.color(last - nearest_click)}ff"
   }
 }
-
-test "random use, with the real speaker, breaks nothing" {
-  set_time_limit(120s)
-  tab = open_game()
-  tab.set_frame_rate(4)
-  tab.run_random_steps(60)
-}

@@ -30,7 +30,7 @@ test "the distance is the shorter way round the wheel" {
   expect examine(:midnight, misses, at(90, 3)) == :ruled_out(misses[0], :shifted(42))
 }
 
-// The ticket's rule, with a real trial for each miss and no table.
+// The lantern's rule as README.md gives it, with a real trial for each miss and no table.
 fn plainly_examine(suspect: Cricket, misses: [Miss]) -> Finding {
   for miss in misses {
     :shifted(shift) = outcome_of(suspect, miss.setting) else return :ruled_out(miss, :quiet)

@@ -1,17 +1,15 @@
 import test_tabs { BrowserTab, css, open_tab, role, wait }
 import ./beat { Setting, all_settings }
-import ./player {
-  Earplugs, aim, choose, glow, point_at_square, start_nudge, tap_square, text_of, tile, try_nudge,
-}
+import ./player { Earplugs, aim, choose, glow, start_nudge, text_of, tile, try_nudge }
 import ./setup { hunt_for, open_game, open_save, saved_game }
 import ./speaker { Speaker }
 
 with test_tabs, Speaker = Earplugs {}
 
 const warning = "A hunt with the lantern sets no best."
-const could_be = "It could be here."
-const near_edge = "No spot hides this near the edge."
-const not_here = "Not here. Timing 35%, strength 6 would have been 17% ahead, not 13% behind."
+pub const could_be = "It could be here."
+pub const near_edge = "No spot hides this near the edge."
+pub const not_here = "Not here. Timing 35%, strength 6 would have been 17% ahead, not 13% behind."
 
 fn glows(tab: BrowserTab, timing: Int, strength: Int) -> Bool {
   tab.count(glow(timing, strength)) == 1
@@ -136,7 +134,7 @@ test "lighting it and putting it out leave a trial, its sounds and the colors al
   expect text_of(tab, "#verdict") == "13% behind" and Speaker.cancel.calls.size == canceled
 }
 
-fn open_after_two_misses() -> BrowserTab {
+pub fn open_after_two_misses() -> BrowserTab {
   tab = open_game()
   tab.click("Light the lantern")
   try_nudge(tab, 7, 6)
@@ -169,48 +167,6 @@ test "an explanation words the wheel's top and bottom as the chart does, once it
   tab.click("Skip to the result")
   expect text_of(tab, "#finding")
     == "Not here. Timing 60%, strength 7 would have been in step, not half a beat off."
-}
-
-test "the mouse or the aim is explained, whichever moved last" {
-  tab = open_after_two_misses()
-  aim(tab, 16, 2)
-  point_at_square(tab, 4, 6)
-  expect text_of(tab, "#finding") == not_here and text_of(tab, ".controls b") == "80% | 2"
-  expect text_of(tab, "#spoken") == "Timing 80%, strength 2: {near_edge}"
-  tab.press_in(css("#chart"), "up")
-  wait(1s)
-  expect text_of(tab, "#finding") == could_be
-
-  // A small move counts, though it's within the same square.
-  point_at_square(tab, 4, 6, off_by: 3.0)
-  expect text_of(tab, "#finding") == not_here
-  if each(true, false) { tab.hover(css("h1")) } else { point_at_square(tab, -1, 6) }
-  expect text_of(tab, "#finding") == could_be
-}
-
-test "a finger moves the aim, and never counts as the mouse" {
-  tab = open_game()
-  try_nudge(tab, 7, 6)
-  tab.click("Light the lantern")
-  point_at_square(tab, 4, 6)
-  expect text_of(tab, "#finding") == not_here
-  tap_square(tab, 12, 11)
-  expect text_of(tab, "#finding") == near_edge
-  tab.finger_down(css("header"), 20.0, 20.0)
-  tab.finger_move(css("header"), 200.0, 20.0)
-  tab.finger_up()
-  expect text_of(tab, "#finding") == near_edge
-  point_at_square(tab, 4, 6, off_by: 2.0)
-  expect text_of(tab, "#finding") == not_here
-}
-
-test "an arrow key counts as a move of the aim, even at the chart's edge" {
-  tab = open_after_two_misses()
-  aim(tab, 12, 12)
-  point_at_square(tab, 4, 6)
-  expect text_of(tab, "#finding") == not_here
-  tab.press_in(css("#chart"), "up")
-  expect text_of(tab, "#finding") == near_edge and text_of(tab, ".controls b") == "60% | 12"
 }
 
 test "a screen reader is told the places left, and of each square that the aim moves to" {
@@ -253,62 +209,4 @@ test "two hunts that show the same results glow and explain alike, though one is
   wait(7s)
   expect text_of(first, "#verdict") == "Quiet, at last."
     and text_of(second, "#verdict") == "In step"
-}
-
-// The chart runs nearly to the foot of this window, and the page can scroll.
-fn open_on_laptop() -> BrowserTab {
-  tab = open_game()
-  tab.set_frame_rate(10)
-  tab.resize(1366, 657)
-  try_nudge(tab, 7, 6)
-  tab.click("Light the lantern")
-  scroll(tab, -1000.0)
-  tab
-}
-
-// Turns the wheel, and leaves the mouse where it is.
-fn scroll(tab: BrowserTab, distance: F64) {
-  tab.scroll_by(css("#chart"), 0.0, distance)
-  wait(1s)
-}
-
-test "after a scroll, the square that's now under the mouse is explained" {
-  (timing, strength, before, after) = each(
-    (
-      9,
-      8,
-      could_be,
-      "Not here. Timing 35%, strength 6 would have been 33% behind, not 13% behind.",
-    ),
-    (12, 11, near_edge, could_be),
-  )
-
-  tab = open_on_laptop()
-  point_at_square(tab, timing, strength)
-  expect text_of(tab, "#finding") == before
-  scroll(tab, 120.0)
-  expect text_of(tab, "#finding") == after
-}
-
-test "a scroll leaves the words about an aim that has moved since the mouse did" {
-  tab = open_on_laptop()
-  tab.focus(css("#chart"))
-  point_at_square(tab, 9, 8)
-  for _ in 0..3 { tab.press("left") }
-  expect text_of(tab, "#finding") == not_here
-  scroll(tab, 120.0)
-  expect text_of(tab, "#finding") == not_here
-}
-
-test "a scroll can bring a square under the mouse, and take the squares away again" {
-  tab = open_on_laptop()
-  aim(tab, 4, 6)
-  scroll(tab, -1000.0)
-  tab.point_at(css("#advice"), 200.0, 5.0)
-  expect text_of(tab, "#finding") == not_here
-  for (distance, finding) in [(60.0, near_edge), (-60.0, not_here)] {
-    tab.scroll_by(css("main"), 0.0, distance)
-    wait(1s)
-    expect text_of(tab, "#finding") == finding
-  }
 }

@@ -1,7 +1,7 @@
 // What each layout shows at once, and what stays where it is, from a small phone to a wide screen.
 import test_tabs { BoundingBox, BrowserTab, css, wait }
 import ./cricket { Breed }
-import ./player { Earplugs, aim, choose, saved_spot, tap_square, text_of, try_nudge }
+import ./player { Earplugs, aim, choose, saved_spot, start_nudge, tap_square, text_of, try_nudge }
 import ./setup { open_game, open_long_hunt }
 import ./speaker { Speaker }
 
@@ -198,4 +198,43 @@ test "Quick trials covers no other control, and takes no row of its own on a pho
       expect button.y <= quick.y and quick.y + quick.height <= button.y + button.height
     }
   }
+}
+
+test "the page fits a small phone, before and after a win" {
+  tab = open_game()
+  tab.resize(340, 700)
+  tab.click("Peek inside")
+  expect not tab.overflows_horizontally(css("html, .panel"))
+  try_nudge(tab, 12, 6)
+  expect not tab.overflows_horizontally(css("html, .panel"))
+}
+
+test "a phone shows a cricket's best" {
+  tab = open_game()
+  tab.resize(390, 800)
+  try_nudge(tab, 12, 6)
+  expect tab.is_visible("Best: 1 nudge")
+}
+
+test "a narrow screen says all that a wide one does" {
+  tab = open_game()
+  try_nudge(tab, 12, each(5, 6))
+  if each(false, true) { tab.click("Peek inside") }
+  tab.resize(1280, 800)
+  wide = tab.screen()
+  for width in [860, 560, 340] {
+    tab.resize(width, 700)
+    expect tab.screen() == wide
+  }
+}
+
+test "the chart stays put while trials come and go" {
+  tab = open_game()
+  tab.resize(each(900, 1280), 800)
+  before = tab.bounding_box(css("#chart"))
+  start_nudge(tab, 7, 6)
+  wait(1200ms)
+  expect tab.bounding_box(css("#chart")) == before
+  tab.click("Skip to the result")
+  expect tab.bounding_box(css("#chart")) == before
 }

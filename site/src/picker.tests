@@ -1,9 +1,17 @@
-import test_tabs { BrowserTab, css }
-import ./player { Earplugs, text_of, try_nudge }
+import test_tabs { BrowserTab, css, wait }
+import ./player { Earplugs, choose, start_nudge, text_of, try_nudge }
 import ./setup { hunt_for, open_game, saved_game }
 import ./speaker { Speaker }
 
 with test_tabs, Speaker = Earplugs {}
+
+test "choosing the cricket that's already out doesn't disturb its trial" {
+  tab = open_game()
+  start_nudge(tab, 7, 6)
+  wait(2s)
+  choose(tab, "Tin")
+  expect text_of(tab, "#verdict") == "Listen…"
+}
 
 fn expect_words_inside(tab: BrowserTab) {
   expect not tab.overflows_horizontally(css("html, [role=tab], [role=tab] small"))
