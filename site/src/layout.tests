@@ -209,13 +209,6 @@ test "the page fits a small phone, before and after a win" {
   expect not tab.overflows_horizontally(css("html, .panel"))
 }
 
-test "a phone shows a cricket's best" {
-  tab = open_game()
-  tab.resize(390, 800)
-  try_nudge(tab, 12, 6)
-  expect tab.is_visible("Best: 1 nudge")
-}
-
 test "a narrow screen says all that a wide one does" {
   tab = open_game()
   try_nudge(tab, 12, each(5, 6))

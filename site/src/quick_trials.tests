@@ -83,18 +83,6 @@ test "a trial that's under way keeps its length, whichever tab changes the choic
   }
 }
 
-test "a cricket that hasn't settled in four beats gets its usual color, and goes on settling" {
-  tab = open_quick_game()
-  choose(tab, "Midnight")
-  start_nudge(tab, 8, 6)
-  wait(3600ms)
-  expect text_of(tab, "#verdict") == "22% behind"
-  expect tab.name_of(tile(8, 6)) == "Timing 40%, strength 6: 22% behind"
-  wait(900ms)
-  expect rhythm().0 == [0, 700, 1225, 1680, 2275, 2954, 3654, 4354]
-  expect tab.count(css(".chirp")) == 6
-}
-
 test "a chirp on the fifth click is past the end of a quick trial's tape" {
   tab = open_quick_game()
   try_nudge(tab, 12, 5)
@@ -180,7 +168,7 @@ test "a quick miss of Midnight's can take seven beats" {
   expect_last_chirp_like(tab, 19, 9)
 }
 
-test "a quick miss that's skipped has the same tape, and goes straight to the settled rhythm" {
+test "a quick miss that's slow to settle has one tape and one rhythm, played out or skipped" {
   tab = open_quick_game()
   choose(tab, "Midnight")
   start_nudge(tab, 8, 6)
@@ -188,7 +176,13 @@ test "a quick miss that's skipped has the same tape, and goes straight to the se
   expect text_of(tab, "#verdict") == "Listen…"
   wait(200ms)
   expect text_of(tab, "#verdict") == "22% behind"
+  expect tab.name_of(tile(8, 6)) == "Timing 40%, strength 6: 22% behind"
   expect taped_chirps(tab) == [0, 100, 175, 240, 325, 422] and pen(tab) == 500
+  wait(900ms)
+  expect rhythm().0 == [0, 700, 1225, 1680, 2275, 2954, 3654, 4354]
+  expect tab.count(css(".chirp")) == 6
+
+  // Skipping goes straight to the settled rhythm.
   try_nudge(tab, 8, 6)
   expect taped_chirps(tab) == [0, 100, 175, 240, 325, 422] and pen(tab) == 500
   wait(3s)
