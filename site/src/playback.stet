@@ -59,6 +59,14 @@ pub fn nudged(cricket: Cricket, setting: Setting, length: Length = :full) -> Pla
 
 // Whether the chirps of the first few beats measure the same as those of the whole recording.
 fn shows_outcome(recording: Recording, setting: Setting, beats: Size) -> Bool {
+  // Playback's claim of the fewest beats rests on this, so here's what it means for a miss.
+  claim if measure(recording.chirps, trial.nudge_tick(setting)) is :shifted(shift) {
+    result
+      == (recording.chirps.filter(chirp => chirp < 100 * beats).last() is some(last)
+        and last > trial.nudge_tick(setting)
+        and shift_of(last) == shift)
+  }
+
   nudged_at = trial.nudge_tick(setting)
   heard = recording.chirps.filter(chirp => chirp < beats * ticks_per_beat)
   measure(heard, nudged_at) == measure(recording.chirps, nudged_at)
