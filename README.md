@@ -1,140 +1,59 @@
 # Hush the Clockwork Cricket
 
-A toy cricket chirps in time with a metronome. Nudge it, and it recovers, a little ahead of the
-click or behind it. Each result colors a chart of timing against strength, and the colors wheel
-round one hidden square, where a nudge stops the chirping. The page synthesizes its own sound.
+This page is a game that you play by ear and by eye. A toy cricket chirps in time with a
+metronome's click. Nudge it, and it recovers a little ahead of the click or behind it, which is its
+*shift*. Each shift colors a square on a chart of the nudge's timing against its strength. The
+colors wheel round one hidden square, the *spot*, where a nudge stops the chirping. There are six
+crickets to hush, and the page synthesizes all their sounds.
 
-It's written in Stet, whose pages are experimental, and it has been tried only in Chromium.
+## Start it and play
 
-    stet run --watch    # serves the page, and prints its address
-    stet test --scripts # needs Node 22.15 or later, and Chromium
-    stet prove
-    stet release        # writes the site to site/dist
+The page is written in Stet, and needs Node 22.15 or later. Run this in the project's folder, and
+open the address that it prints.
 
-## Limits
+    stet run --watch
 
-- **A trial doesn't wait for a slow speaker.** If the audio isn't running by the first frame, the
-  beats that it misses are dropped, and the picture goes on.
-- **The picture doesn't allow for Bluetooth,** or any other device's delay. The rhythm is right, but
-  the sound comes after the picture.
-- **The chart is 20 by 12, false corners and all.** The colors of Jade, Garnet and Midnight curl so
-  tightly that four squares can seem to wheel round a corner that's a square away from the spot.
-- **A move that couldn't be saved may be dropped.** A reload drops them all. Another tab's save
-  drops a pick, a winding up and the hunt that followed it, and whether the lantern is lit. It drops
-  nudges too if it has won that hunt, or has other spots.
-- **A browser has no lock on its storage.** If two tabs save within a few milliseconds, one of the
-  two moves can be lost.
-- **One damaged hunt costs the whole save,** with all six bests.
-- **A mute that can't be saved says nothing.** It holds in its own tab until a reload.
-- **With the lantern out, a screen reader hears the aim only from the sliders.** The arrow keys on
-  the chart announce nothing then.
-- **The page must be at the top of its site.** In a folder, it's blank.
-- **The chart may move at a peek or a win,** on some screens.
+The spots are hidden at random, but a first visit goes like this wherever they are.
 
-## How to play
+1. The page opens silent, with the first cricket, Tin, on the windowsill.
+2. Click the square at timing 30%, strength 1, in the bottom row. The sound starts, and a tape draws
+   the chirps. After eight beats this *trial* ends, the square gets a color and an arrow, and the
+   count says "1 nudge". The verdict gives the shift, which is 6% of a beat at most.
+3. Click 30%, strength 12, in the top row, and press **Skip to the result**. The count says
+   "2 nudges". The new arrow leans toward the spot, on a chart that wraps from side to side. It
+   points straight down if the spot is in that column, and straight up if it's half a beat away.
+4. Press **Light the lantern**. The squares where the spot could still be begin to glow.
+5. Click a glowing square, and wait for its result. Each miss leaves fewer of them, so go on until
+   the page says "Quiet, at last." The whole chart fills in, and Tin's card says "Hushed".
+6. Press **Wind it up** to hide the spot somewhere else, and begin a new *hunt*. Win that one with
+   no help, and Tin's card keeps your number of nudges as its *best*.
 
-- Click a square to nudge the cricket. A finger aims with one tap and nudges with a second. The
-  sliders work too, and so do the arrow keys and Enter on the chart.
-- Listen for eight beats, or as few as four with **Quick trials**, or skip to the result. The
-  square's color and its arrow both give the shift.
-- The page opens silent. The sound starts with your first nudge, or with **Turn sound on**.
-- **Mute** silences every tab, and lasts through reloads until you turn the sound on. That starts
-  the sound in just that tab, and the others start at their next nudge.
-- There are six crickets, and each curls its colors more tightly than the last. Once one is hushed,
-  its whole chart fills in, and **Wind it up** hides its spot somewhere else.
-- **Peek inside** shows why it works, and makes the spot easy to find. That hunt then sets no best.
-- **Light the lantern** makes each square glow where the spot could still be, going by your own
-  results. That hunt sets no best either.
+Pick another cricket by its card, in the row at the top. Each curls its colors more tightly than the
+last. **Peek inside** shows why the toy works, and makes the spot easy to find. **Quick trials**
+gives a result in as few as four beats, and **Mute** silences the page.
 
-A square counts once, however often you try it. It counts from the moment that you pick it, even if
-you cut its trial short or reload. Progress is saved in the browser, and its tabs share it, so
-another tab shows a result without waiting for the trial. A hidden tab pauses.
+A finger aims with one tap and nudges with a second. The sliders work too, and so do the arrow keys
+and Enter on the chart. The game is saved in the browser, and shared by its *tabs*. In this file,
+that word never means a cricket's card.
 
-If a move can't be saved, a notice says so, and the game goes on in that tab. Once there's room, its
-next move saves the earlier ones too, after whatever other tabs have saved. A dismissed notice comes
-again if any tab saves the game and then this one fails to.
+## What is proved
 
-Clearing the site's data begins a new game in every open tab, each time, with the spots hidden
-afresh and the cricket closed up.
-
-If the save can't be read, a new game begins, and a notice says so until it's dismissed or the page
-is reloaded. A tab that's already open shows the same notice, but begins the new save from the hunts
-that it has. The next save keeps the old text in the browser's storage as "shelf.unread", though the
-page can't restore it.
-
-At 860 px or less, with text of the usual size, the result sits right under the chart, and the
-lantern, the count, the hint and the sliders come after it. So a phone of 390 by 800 shows the
-cricket, the tape, the chart, the color wheel, the verdict and its button without scrolling, and one
-of 390 by 664 shows them from one scroll position. Wherever the chart and the lantern's button both
-show, so do the lantern's words.
-
-With the browser's text at any size up to 24 px, on any screen from 320 px wide, no word is cut off
-or leaves its tab or panel. Larger text gets the narrow layout sooner, at 1290 px for 24 px. Where a
-screen is under 20 letters wide, the tabs take two rows and the rest is stacked, so it takes more
-scrolling.
-
-In a contrast theme, dark or light, the words, the tape's wave and the aim's outline take the
-theme's colors. Words have a contrast of at least 4.5 to 1, and the wave and the outline 3 to 1. The
-squares and the two pictures of the cricket keep their own colors.
-
-## Quick trials
-
-With **Quick trials** on, a win ends after four beats. A miss ends after the fewest whole beats,
-four at least, whose last chirp has its square's shift. Four will do for four misses in five, and
-for all of Tin's, and none takes more than seven. The tempo and the moment of the nudge are the
-same. The verdict, the color, the count, the lantern's places and a win all come at the end, as the
-square's ring fills and the tape's pen stops. After a miss the cricket and the click carry on, and
-after a win the click stops.
-
-- A square has the same result in either kind of trial. A quick one counts as one nudge, and its
-  hunt can set a best.
-- It's off at first. It's one choice for all six crickets, which the tabs share, and it lasts
-  through reloads and winding up. It's saved apart from the game, so it outlasts a damaged save too.
-- A trial takes its length when the nudge is made, even on a square that has been tried, and keeps
-  it. Changing the choice never loses a nudge or a best, or upsets the rhythm.
-- Skipping goes straight to the settled rhythm, in either kind of trial.
-- The tape is always eight beats wide. A quick win leaves its pen at four, and a hushed cricket
-  that's brought out later shows all eight.
-
-## The lantern
-
-There are 160 hiding places, at strengths 3 to 10. A miss on the chart rules a place out if, with
-the spot there, the same nudge would have brought quiet, or a shift more than 10 points from the one
-shown, the shorter way round the wheel. Every other place glows. A result reaches the lantern just
-when it reaches that tab's chart.
-
-- While it's lit, the page counts the places left. It explains the square under the mouse or the one
-  that's aimed at, whichever moved last, and goes back to the aim when the mouse leaves the squares.
-  A scroll doesn't count as a move, but the square under the mouse is the one that's there now.
-  For a dark place it names the earliest miss that rules it out, in the order that they were picked.
-- A screen reader is told the places left when they change. As the aim moves, it's told the square
-  and its explanation. The mouse doesn't interrupt it.
-- Each hunt remembers whether it's lit, and the tabs share that. Winding up starts with it out and
-  unused, and so does a save from before there was a lantern.
-- Lighting it during the winning trial is free, as a peek is. A won hunt has no glow and no lantern.
-- Every won hunt says after how many nudges its misses had left just one place, or else how many
-  places they left.
-- It never upsets the rhythm, moves the chart, or changes a trial, a color or an earlier best.
-
-## The rules
-
-**Proved,** for every cricket and every square:
+These hold for every cricket and every square.
 
 - Exactly one square silences the cricket. After that nudge it never chirps, however long you
   listen, and after any other it chirps again.
 - Every trial is in the same settled rhythm until its nudge. The clockwork keeps that rhythm by
   itself, and chirps on each click.
 - From the nudge on, a trial follows that cricket's own clockwork, in steps of 1% of its beat. It
-  chirps each time that its swing passes the top, and at no other time.
+  chirps just when its swing passes the top. Simulating and measuring it never crashes.
 - A trial's sounds are those chirps, a knock at the nudge, and a click on each beat until the
   cricket is hushed.
-- A square's shift is the distance from the nearest click to the last chirp of eight beats, in
-  either kind of trial. No two shifts get the same hue.
-- The trial that's played for a square is the one that the chart measures. Its verdict is that
-  square's result, and comes after eight beats, or four for a quick win. A quick miss takes four to
-  eight whole beats. That it takes the fewest that will do is only tested.
-- Whenever a miss's verdict shows, the last chirp that the tape is given has its square's shift.
-  Drawing that chirp in the square's color is only tested.
+- A square's shift is the distance from the nearest click to the last chirp of eight beats. No two
+  shifts get the same hue.
+- The trial that's played for a square is the one that the chart measures, and has its verdict.
+  When a miss's verdict comes, the last chirp that the tape is given has that shift.
+- A full trial takes eight beats, and a quick win four. A quick miss takes the fewest whole beats,
+  four at least, whose last chirp follows the nudge and has its square's shift.
 - A quick trial has the same verdict and sounds as a full one, but for the clicks after a win.
 - A hunt is won just when one of its nudges has brought quiet. Until then the chart has only the
   squares that were tried, and afterward all 240. No square counts twice, or after the win.
@@ -142,102 +61,169 @@ when it reaches that tab's chart.
 - A cricket's best is its shortest win without a peek or the lantern, and no move makes it worse.
   Either is free once the winning nudge has been made. Putting the lantern out doesn't undo its use.
 - Winding up moves the spot and starts a fresh hunt, but never throws away one that's under way.
-- Nudging, peeking, winding up or using the lantern changes only that cricket's hunt. Lighting the
-  lantern or putting it out changes no spot, nudge or best.
-- When a tab's unsaved hunt is added to the saved one for the same spot, the result has the nudges
-  of both and no others, unless the saved one is already won. An unsaved peek or lantern still costs
-  the best. That the page does add them is only tested.
-- The real spot always glows, and more misses never bring a place back.
-- The lantern gives away no more than the chart does. For the same cricket, the same misses light
-  the same places, wherever the spot is.
+- Nudging, peeking, winding up or using the lantern changes only that cricket's hunt. The lantern
+  changes no spot, nudge or earlier best.
+- When an unsaved hunt is added to the saved one for the same spot, the result has the nudges of
+  both and no others, and an unsaved peek or lantern still costs the best. A saved hunt that's
+  already won stays as it is.
+- The real spot always glows, and more misses never bring a place back. For the same cricket, the
+  same misses light the same places wherever the spot is, so the lantern gives away no more than the
+  chart does.
 - The lantern calls a square too near the edge just at strengths 1, 2, 11 and 12. Any other dark
-  square is really ruled out by the miss that's named, and what "would have been" is true. That
-  every square which is ruled out goes dark, and that the miss is the earliest, are only tested.
+  square is really ruled out by the miss that's named, and what "would have been" is true.
 - A won hunt says after how many misses the lantern first had one place left, or else how many
   places it still had.
-- Simulating and measuring a trial never crashes.
 - The page looks for a saved mute before it sends sounds to the speaker, and sends none if it finds
-  one. Saving the mute, and stopping the sounds that were already sent, are only tested.
+  one.
 
-**Where the proofs stop.** Apart from Mute's, they cover the game's rules, and not the page that
-uses them. So these are only tested: what's drawn and said, when a sound is really heard, that each
-click reaches the right rule, that a peek is always noted, and that a trial gets the length that was
-chosen. So is all saving, which means that no proof keeps a nudge or a best through a reload or a
-second tab, or hides the spots afresh at a clearing.
+The compiler also checks that all writes to storage go through one function, apart from those of
+Mute and Quick trials.
 
-The proofs also take the clockwork's equations as written. They don't say that a miss moves the
-rhythm by the right amount, or that it has settled by the eighth beat, which repeats from then on.
+## What is only tested
 
-**Only tested:**
+The proofs take the clockwork's equations as written. Apart from Mute's, they cover the game's
+rules, and not the page that uses them. So the following rests on tests.
 
-- In all 230,400 trials, the rhythm has settled by the eighth beat, and each shift is within 3% of a
-  beat of this oscillator's exact solution.
-- Every miss chirps again within four beats. The next chirp after those is within 3 points of its
-  shift, and from a beat and a half on they match it exactly. Every quick miss ends at the first
-  whole beat that it may, which is the seventh at the latest.
-- The lantern searches by a table, which has the true outcome of all 230,400 trials. Its
-  places, its explanations and a won hunt's review of its misses match a plain version that runs
-  each trial, in 48 hunts of up to 239 misses.
-- The shifts go once round the wheel on a ring two squares out from every spot.
-- The hints for Tin, Copper, Brass, Jade and Garnet are true of every spot.
-- The page paints each square with its shift's color, and all 100 colors stay distinct on a screen.
-- The dial, the words and the tape agree with the chart. So do the times that are sent to the
-  speaker, in one trial of each breed. A quick trial's tape and ring end with its verdict.
-- Changing Quick trials, in any tab, leaves the saved game, the rhythm and a trial's length alone.
-- The sound itself. test/sound.mjs renders the built page's Web Audio in Chromium, and finds Tin's
-  and Garnet's beats in the samples, within 1 ms of their times. It also checks pitch, clipping,
-  muting and the final quiet. It steps the clocks itself, with audio buffers of up to 170 ms and
-  frames of up to 200 ms. A frame of over 250 ms pauses the rhythm, as a hidden tab does.
-- After the audio clock has stalled for up to 2 seconds, the sound trails the picture by at most
-  half a second beyond its usual latency.
-- Lighting the lantern after 239 misses drops no beat, though it's charged three times the time that
-  it really took.
-- Which tabs are heard. A plain model checks that for three tabs, through mutes, nudges, reloads,
-  damaged saves and full storage. Muting never changes the saved game.
-- No move replaces an unreadable save without the notice. The compiler checks that, Mute and Quick
-  trials apart, all writes to storage go through one function. That it looks first is tested.
-- The controls act on the cricket that's out, and each nudge is saved as it's made. A plain model
-  checks that for all six crickets, in two tabs, through reloads, along with what glows, the
-  review and each trial's length.
-- The lantern's words, and what's put in a screen reader's live regions. The chart stays put under
-  them, at eight widths from 320 to 1920 px. They're about the right square through random moves of
-  the mouse and the aim, scrolls, peeks and changes of the window's size.
-- What a tab shows is saved, unless it has said that it couldn't be, and no tab undoes another's
-  save. Two tabs play at random for that, while the storage fills and empties.
-- Spots are hidden at random. No game comes back after a clearing, and no hunt can set a best while
-  its cricket is open or its lantern is lit, in two tabs that may miss the clearing.
-- A phone shows what's listed above at each stage of a trial, for every cricket. At several widths
-  up to 860 px, the chart stays put, nothing overlaps, and the page says all that a wide one does.
-- The longest best fits every cricket's tab, in eleven windows from 320 to 1920 px wide.
-- No word is split, leaves its tab or panel, or runs into another. test/large_text.mjs measures five
-  screens with text of 16, 20 and 24 px, at 17 widths from 320 to 1920 px.
-- The contrast of every word on those screens, and of the wave and the outline. test/contrast.mjs
-  measures the pixels in Chromium's emulation of a dark theme and a light one, and not in Windows.
+- **The clockwork.** In all 230,400 trials, the rhythm has settled by the eighth beat, which repeats
+  from then on, and each shift is within 3% of a beat of the oscillator's exact solution. Every miss
+  chirps again within four beats. The next chirp after those is within 3 points of its shift, and
+  from a beat and a half on they match it exactly. No quick miss takes more than seven beats.
+- **The colors and the hints.** The shifts go once round the wheel on a ring two squares out from
+  every spot, and all 100 colors stay distinct on a screen. The first five crickets' hints are true
+  of every spot, and so are the results in the example above.
+- **The lantern's search.** Every square that's ruled out goes dark, and the miss that's named is
+  the earliest, as in a plain version that runs each trial.
+- **The controls.** Each click reaches the right rule, a peek is always noted, and a trial gets the
+  length that was chosen. A plain model checks that in two tabs.
+- **What's drawn and said.** The squares, the color wheel, the tape and the words agree with each
+  trial, the lantern explains the right square, and the keyboard keeps its place.
+- **The sound.** Tin's and Garnet's beats are within 1 ms of their times, with audio buffers of up
+  to 170 ms and frames of up to 200 ms. Nothing clips, and lighting the lantern after 239 misses
+  drops no beat. A plain model checks which of three tabs are heard.
+- **All saving,** including that of a mute. No proof keeps a nudge or a best through a reload, or
+  says that the page does add an unsaved hunt, or hides the spots afresh. Two tabs play at random
+  while the storage fills, empties and is cleared, and every move is tried on a damaged save.
+- **The layout and the contrast.** These are measured from 320 to 1920 px wide, with text of 16, 20
+  and 24 px, and in Chromium's emulation of a dark and a light contrast theme.
 
-**Checked as it runs:** a save is refused, and a new game starts, unless it has one hunt for each
-breed, every setting is a whole step on the chart, and no nudge is repeated or follows the win.
+## The finer rules
+
+### Trials
+
+- A square counts from the moment that you pick it, even if you cut its trial short or reload.
+  Another tab shows the result without waiting for the trial.
+- The verdict, the color, the count, the lantern's places and a win all come at the trial's end, as
+  the square's ring fills and the tape's pen stops.
+- Skipping goes straight to the settled rhythm. A hidden tab pauses, and so does the rhythm in a
+  frame of over 250 ms.
+- Quick trials is off at first, and is one choice for all six crickets, which winding up leaves
+  alone. A quick trial counts as one nudge, and its hunt can set a best. Four beats will do for four
+  misses in five, and for all of Tin's.
+- A trial takes its length when the nudge is made, even on a square that has been tried. Changing
+  the choice never loses a nudge or a best, or upsets the rhythm.
+- The tape is always eight beats wide. A quick win leaves its pen at four, and a hushed cricket
+  that's brought out later, or in another tab, shows all eight.
+
+### Sound
+
+- **Turn sound on** starts the sound without a nudge.
+- Mute silences every tab, and lasts through reloads until you turn the sound on. That starts the
+  sound in just that tab, and the others start at their next nudge. Muting never changes the game.
+
+### The lantern
+
+- There are 160 hiding places, at strengths 3 to 10. A miss on the chart rules a place out if, with
+  the spot there, the same nudge would have brought quiet, or a shift more than 10 points from the
+  one shown, the shorter way round the wheel. Every other place glows, and the page counts them.
+- It explains the square under the mouse or the one that's aimed at, whichever moved last, and goes
+  back to the aim when the mouse leaves the squares. A scroll doesn't count as a move, but the
+  square under the mouse is the one that's there now.
+- For a dark place it names the earliest miss that rules it out, in the order that they were picked.
+- A screen reader is told the places left when they change. As the aim moves, it's told the square
+  and its explanation. The mouse doesn't interrupt it.
+- Each hunt remembers whether it's lit. Winding up starts with it out and unused, and so does a save
+  from before there was a lantern. A won hunt has no glow and no lantern.
+- It never upsets the rhythm, moves the chart, or changes a trial or a color.
+
+### Saving
+
+- Each move is saved as it's made, and no tab undoes another's save. The tabs share the choice of
+  Quick trials too, which is saved apart, and so outlasts a damaged game.
+- If a move can't be saved, a notice says so, and the game goes on in that tab. Once there's room,
+  its next move saves the earlier ones too, after whatever other tabs have saved. A dismissed notice
+  comes again if any tab saves the game and then this one fails to.
+- Each clearing of the site's data begins a new game in every open tab, with the spots hidden afresh
+  and the cricket closed up. It also turns Quick trials off and lifts a saved mute.
+- A save is checked each time that it's read. It must have one hunt for each cricket, every nudge
+  must be a whole step on the chart, and none may be repeated or follow the win.
+- If the save can't be read, a new game begins, and a notice says so until it's dismissed or the
+  page is reloaded. A tab that's already open shows the same notice, but begins the new save from
+  the hunts that it has.
+- If the choice of Quick trials can't be read, it's off, with no notice. An open tab keeps its own.
+
+### Screens
+
+- At 860 px or less, the result sits right under the chart, and the lantern, the count, the hint and
+  the sliders come after it. The page still says all that a wide one does. Text that's larger than
+  usual gets this layout sooner, at 1290 px for 24 px.
+- A phone of 390 by 800 shows the cricket, the tape, the chart, the color wheel, the verdict and its
+  button without scrolling, and one of 390 by 664 shows them from one scroll position. Wherever the
+  chart and the lantern's button both show, so do the lantern's words.
+- With text of any size up to 24 px, on any screen from 320 px wide, no word is cut off, runs into
+  another, or leaves its card or panel. On a screen under 20 letters wide, the cards take two rows
+  and the rest is stacked, so it takes more scrolling.
+- In a contrast theme, the words, the tape's wave and the aim's outline take the theme's colors.
+  Words have a contrast of at least 4.5 to 1, and the wave and the outline 3 to 1. The squares and
+  the two pictures of the cricket keep their own colors.
+
+## Limits
+
+- **The page has been tried only in Chromium,** and Stet's pages are experimental.
+- **The picture doesn't wait for the sound.** If the audio isn't running by the first frame, the
+  beats that it misses are dropped. After a stall of up to 2 seconds, the sound may trail by half a
+  second more than usual. Bluetooth, or any other device's delay, leaves the rhythm right but late.
+- **A quick trial's ring can give a miss away early.** The ring of a longer trial fills more slowly,
+  and only a miss takes over four beats.
+- **The chart has false corners.** It's only 20 by 12, and the colors of Jade, Garnet and Midnight
+  curl so tightly that four squares can seem to wheel round a corner a square away from the spot.
+- **What couldn't be saved may be dropped.** A reload drops all of it, including a mute, which fails
+  with no notice and holds only in its own tab. Another tab's save drops a pick, a winding up and
+  the hunt that followed it, and whether the lantern is lit. It drops nudges too if it has won that
+  hunt, or has other spots.
+- **A browser has no lock on its storage.** If two tabs save within a few milliseconds, one of the
+  two moves can be lost.
+- **One damaged hunt costs the whole save,** with all six bests. The next save keeps the old text in
+  the browser's storage as "shelf.unread", but the page can't restore it.
+- **With the lantern out, a screen reader hears the aim only from the sliders.** The arrow keys on
+  the chart announce nothing then.
+- **The chart may move at a peek or a win,** on some screens.
+- **The page must be at the top of its site.** In a folder, it's blank.
 
 ## The code
 
-It's all in site/src, with each file's tests and styles beside it. The tests that play at random
-are model, mute, saving, clearing and mouse. The scripts in test/ drive the built page in Chromium.
+    stet test --scripts # needs Chromium, and takes some ten minutes
+    stet prove
+    stet release        # writes the site to site/dist
+
+The code is in site/src, with each view's styles beside it. site/style.css names the layouts.
 
 | Part | Files |
 |-|-|
 | The simulation | beat, cricket, movement, trial, outcome, forecast |
 | The game's rules | hunt, shelf, playback, lantern |
-| Color, motion, sound and words, as plain functions | wheel, pose, score, words |
-| State, time and the speaker | game, pace, cues, speaker |
+| Color, place, motion, sound and words | wheel, grid, pose, score, words |
+| The page's state, and the speaker | game, saving, timeline, pointing, cues, speaker |
 | Views | app, picker, scene, toy, works, tape, chart, controls, reading, lantern_bar |
 
-The game and Quick trials are written through `storage.slot`, which keeps a damaged text and gives
-the notice of a failed save. But each follows the other tabs for itself, since a slot stops doing
-that once a save has failed.
+A file of tests is named for its module or its subject, and those of saving all begin with "saving".
+setup.tests builds the games that they open, and player.tests has their steps. The scripts in test/
+drive the built page in Chromium. The plain models, the spec functions and the numbers in claims
+repeat the code on purpose, so keep them apart from it.
 
-The lantern's table is a constant in forecast. A fresh build says that it's slow to work out, and
-takes about a second longer. It adds 8 KB to the download, and saves a long hunt some 14,000 trials.
+A fresh build says that the lantern's table, in forecast, is slow to work out. It costs about a
+second and 8 KB of download, and saves a long hunt some 14,000 trials.
 
-The page uses Stet's look, icons and tabs. It leaves out shortcuts, since its only keys belong to
-the focused chart, and tooltips, since each square's SVG title is already both its tip and its name
-for a screen reader. The notice of a lost save isn't one of its toasts, since a toast that stayed
-would cover the verdict and its button on a phone.
+The page uses Stet's look and icons, and the crickets' cards are its `tabs` widget. It leaves out
+shortcuts, since its only keys belong to the focused chart, and tooltips, since each square's SVG
+title is already both its tip and its name for a screen reader. The notice of an unreadable save
+isn't a toast, since one that stayed would cover the verdict and its button on a phone.
