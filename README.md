@@ -29,8 +29,9 @@ The spots are hidden at random, but a first visit goes like this wherever they a
    no help, and Tin's card keeps your number of nudges as its *best*.
 
 Pick another cricket by its card, in the row at the top. Each curls its colors more tightly than the
-last. **Peek inside** shows why the toy works, and makes the spot easy to find. **Quick trials**
-gives a result in as few as four beats, and **Mute** silences the page.
+last. **Peek inside** shows why the toy works, and makes the spot easy to find. A hunt with a peek
+or the lantern sets no best. **Quick trials** gives a result in as few as four beats, and **Mute**
+silences the page.
 
 A finger aims with one tap and nudges with a second. The sliders work too, and so do the arrow keys
 and Enter on the chart. The game is saved in the browser, and shared by its *tabs*. In this file,
